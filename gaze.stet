@@ -1,0 +1,132 @@
+// Separates steady looks from jumps, blinks and stray samples, and measures the time in each.
+import ./geometry { Point }
+import ./tuning { Settings, Span }
+
+// One report from the tracker, timed from any fixed origin. Its position is none if tracking was
+// lost. One that isn't finite means the same, since that's how many trackers report a loss.
+pub data Sample { at: Duration, position: Point? }
+
+pub type Motion =
+  | steady    // The user is looking at one place.
+  | wavering  // Samples have left the look, too briefly to tell a jump from noise.
+  | jumping   // The gaze is on its way somewhere.
+  | blinking  // Tracking is lost, but only for as long as a blink so far.
+  | lost
+
+// What became of the time since the previous sample.
+pub data Interval {
+  tracked: Span,         // All of it if the user was seen throughout, and otherwise zero.
+  steady: Span,          // All of it if it was also spent in one steady look, and otherwise zero.
+  is_interrupted: Bool,  // Tracking has been lost for longer than a blink.
+}
+
+// A run of samples that are close together.
+type Cluster { center: Point, samples: F64 = 1.0, tracked: Duration = 0s }
+
+pub type Gaze {
+  pub readonly previous: Sample? = none,
+  pub readonly motion: Motion = :lost,
+  last_seen: Duration? = none,
+  look: Cluster? = none,
+  // The latest samples outside the look, which replace it if they settle.
+  landing: Cluster? = none,
+  time_outside_look: Duration = 0s,
+}
+
+// The steadied position. It holds still through a blink or a stray sample.
+pub fn Gaze.position(self) -> Point? { @look?.center else @landing?.center }
+
+// The caller has checked that the sample is no earlier than the previous one.
+pub fn Gaze.follow(edit self, sample: Sample, settings: Settings) -> Interval {
+  claim result.tracked == seen_between(old @previous, sample, settings)
+  claim result.steady <= result.tracked
+  claim if result.steady > 0s { @motion is :steady }
+  claim if @motion is :steady { is_seen(sample) }
+  claim identical(@previous, some(sample))
+
+  tracked = @tracked_until(sample, settings)
+  is_interrupted = tracked == 0s and not @was_seen_within(settings.longest_blink, sample.at)
+  if is_interrupted { self = Gaze {} }
+  @previous = sample
+
+  point = sample.point() else {
+    @motion = if is_interrupted { :lost } else { :blinking }
+    return Interval { tracked: 0s, steady: 0s, is_interrupted }
+  }
+
+  was_steady = @motion is :steady
+  @last_seen = sample.at
+  stayed = @extend_look(point, tracked, settings)
+  if not stayed { @leave_look(point, tracked, settings) }
+  Interval { tracked, steady: if was_steady and stayed { tracked } else { 0s }, is_interrupted }
+}
+
+fn Sample.point(self) -> Point? {
+  point = try @position
+  if point.is_finite() { point } else { none }
+}
+
+// Nobody knows when tracking was lost or came back between two samples, so both have to be good.
+fn Gaze.tracked_until(self, sample: Sample, settings: Settings) -> Span {
+  previous = @previous else return 0s
+  if previous.point() is none or sample.point() is none { return 0s }
+  gap = sample.at - previous.at
+  if 0s <= gap <= settings.longest_gap { gap } else { 0s }
+}
+
+fn Gaze.was_seen_within(self, span: Duration, now: Duration) -> Bool {
+  @last_seen is some(seen) and now - seen <= span
+}
+
+// Returns false if the point isn't part of the current look.
+fn Gaze.extend_look(edit self, point: Point, tracked: Span, settings: Settings) -> Bool {
+  edit look = @look else return false
+  if not look.absorb(point, tracked, settings) { return false }
+  @landing = none
+  @time_outside_look = 0s
+  @motion = :steady
+  true
+}
+
+fn Gaze.leave_look(edit self, point: Point, tracked: Span, settings: Settings) {
+  var landing = Cluster { center: point }
+  if edit @landing is some(earlier) and earlier.absorb(point, tracked, settings) {
+    landing = earlier
+  }
+
+  if landing.tracked >= settings.settle {
+    @look = landing
+    @landing = none
+    @time_outside_look = 0s
+    @motion = :steady
+    return
+  }
+
+  if @landing is not none { @time_outside_look += tracked }
+  @landing = landing
+  if @time_outside_look >= settings.settle { @look = none }
+  @motion = if @look is none { :jumping } else { :wavering }
+}
+
+// Adds the point if it's close enough. The center starts as a plain mean, and later favors recent
+// samples so that it can follow a slowly turning head.
+fn Cluster.absorb(edit self, point: Point, tracked: Span, settings: Settings) -> Bool {
+  if @center.distance_to(point) > settings.look_radius { return false }
+  @samples += 1.0
+  @tracked += tracked
+  memory = settings.smoothing + tracked
+  recent = if memory > 0s { tracked.float_seconds() / memory.float_seconds() } else { 1.0 }
+  @center = @center.toward(point, max(1.0 / @samples, recent))
+  true
+}
+
+pub spec fn is_seen(sample: Sample) -> Bool {
+  sample.position is some(point) and point.x.is_finite() and point.y.is_finite()
+}
+
+// The time between two consecutive samples for which the tracker is known to have seen the user.
+pub spec fn seen_between(previous: Sample?, sample: Sample, settings: Settings) -> Duration {
+  earlier = previous else return 0s
+  is_prompt = earlier.at <= sample.at and sample.at - earlier.at <= settings.longest_gap
+  if is_seen(earlier) and is_seen(sample) and is_prompt { sample.at - earlier.at } else { 0s }
+}

@@ -1,0 +1,17 @@
+pub type Distance = F64 where it > 0.0 and it.is_finite()
+pub type Span = Duration where it >= 0s
+
+// The defaults suit a consumer eye tracker on a desktop screen, with distances in pixels.
+pub data Settings {
+  // How far a sample may be from the center of a look and still belong to it. Make it about three
+  // times the tracker's jitter.
+  look_radius: Distance = 40.0,
+  // How long samples have to stay together to make a steady look.
+  settle: Span = 100ms,
+  // Roughly how much of a look's past the cursor averages. More is calmer, and slower to follow.
+  smoothing: Span = 200ms,
+  // Tracking may be lost for this long without ending a look.
+  longest_blink: Span = 500ms,
+  // A longer silence between two samples is lost tracking. It has to exceed the tracker's period.
+  longest_gap: Span = 100ms,
+}
