@@ -16,3 +16,49 @@ pub fn Point.distance_to(self, other: Point) -> F64 {
 pub fn Point.toward(self, goal: Point, fraction: F64) -> Point {
   Point(@x + (goal.x - @x) * fraction, @y + (goal.y - @y) * fraction)
 }
+
+pub data Rect { left: F64, top: F64, right: F64, bottom: F64 }
+
+pub fn Rect.new(x: F64, y: F64, width: F64, height: F64) -> Rect {
+  Rect { left: x, top: y, right: x + width, bottom: y + height }
+}
+
+// The square that extends this far on each side of a point.
+pub fn Rect.around(center: Point, extent: F64) -> Rect {
+  Rect {
+    left: center.x - extent,
+    top: center.y - extent,
+    right: center.x + extent,
+    bottom: center.y + extent,
+  }
+}
+
+pub fn Rect.width(self) -> F64 { @right - @left }
+
+pub fn Rect.height(self) -> F64 { @bottom - @top }
+
+pub fn Rect.center(self) -> Point { Point(@left + @width() / 2.0, @top + @height() / 2.0) }
+
+// Whether its width and height are both positive and finite.
+pub fn Rect.has_area(self) -> Bool {
+  0.0 < @width() < F64.infinity() and 0.0 < @height() < F64.infinity()
+}
+
+// The distance to the nearest point of the rectangle, which is zero inside it.
+pub fn Rect.distance_to(self, point: Point) -> F64 {
+  point.distance_to(Point(min(max(point.x, @left), @right), min(max(point.y, @top), @bottom)))
+}
+
+pub fn Rect.contains(self, other: Rect) -> Bool {
+  @left <= other.left and @top <= other.top and other.right <= @right and other.bottom <= @bottom
+}
+
+// The part that's inside the window. It has no area if they don't overlap.
+pub fn Rect.clipped_to(self, window: Rect) -> Rect {
+  Rect {
+    left: max(@left, window.left),
+    top: max(@top, window.top),
+    right: min(@right, window.right),
+    bottom: min(@bottom, window.bottom),
+  }
+}

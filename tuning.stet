@@ -14,4 +14,8 @@ pub data Settings {
   longest_blink: Span = 500ms,
   // A longer silence between two samples is lost tracking. It has to exceed the tracker's period.
   longest_gap: Span = 100ms,
+  // A look this far outside a target still counts as watching it.
+  reach: Distance = 30.0,
+  // A target has to be nearer than every other by at least this to be told apart from them.
+  separation: Distance = 10.0,
 }
