@@ -1,9 +1,15 @@
 // Decides which targets a look could be meant for.
 import ./geometry { Point, Rect }
-import ./tuning { Settings }
+import ./tuning { Dwell, Settings }
 
 // Something on the screen that can be chosen. Its id names it from one layout to the next.
-pub data Target { id: Text, bounds: Rect }
+pub data Target {
+  id: Text,
+  bounds: Rect,
+  dwell: Dwell? = none,  // If it's given, it replaces the dwell in the settings.
+}
+
+pub fn Target.dwell_time(self, settings: Settings) -> Dwell { @dwell else settings.dwell }
 
 // Returns the targets that a look at this point can't tell apart, so it's only clear if there's
 // exactly one. Where targets overlap, a later one is on top.

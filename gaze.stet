@@ -33,6 +33,8 @@ pub type Gaze {
   time_outside_look: Duration = 0s,
 }
 
+pub fn Gaze.new() -> Gaze { Gaze {} }
+
 // The steadied position. It holds still through a blink or a stray sample.
 pub fn Gaze.position(self) -> Point? { @look?.center else @landing?.center }
 

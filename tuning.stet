@@ -1,8 +1,11 @@
 pub type Distance = F64 where it > 0.0 and it.is_finite()
 pub type Span = Duration where it >= 0s
+pub type Dwell = Duration where it > 0s
 
 // The defaults suit a consumer eye tracker on a desktop screen, with distances in pixels.
 pub data Settings {
+  // How much steady attention activates a target. It starts to gather once a look has settled.
+  dwell: Dwell = 600ms,
   // How far a sample may be from the center of a look and still belong to it. Make it about three
   // times the tracker's jitter.
   look_radius: Distance = 40.0,

@@ -1,0 +1,90 @@
+import ./user { User, tile }
+
+// With the default settings, a look takes 110 ms of samples to settle, and 600 ms more to click.
+fn two_buttons() -> User { User([tile("a", 0, 0), tile("b", 300, 0)]) }
+
+test "a steady look fills a ring and then clicks" {
+  var user = two_buttons()
+  expect user.look(40, 60, 410ms) == []
+  expect user.frame?.rings == [Ring { target: "a", center: Point(50.0, 50.0), progress: 0.5 }]
+  expect user.frame?.cursor == Point(40.0, 60.0)
+  expect user.look(40, 60, 290ms) == []
+  expect user.look(40, 60, 10ms) == [:click("a")] and user.rings() == ""
+}
+
+test "looking at nothing does nothing" {
+  var user = two_buttons()
+  expect user.look(200, 50, 3s) == [] and user.rings() == ""
+}
+
+test "a target can have its own dwell" {
+  var user = User([Target { ..tile("erase", 0, 0), dwell: 2s }])
+  expect user.look(50, 50, 2100ms) == []
+  expect user.look(50, 50, 10ms) == [:click("erase")]
+}
+
+test "a blink keeps the progress and adds nothing to it" {
+  var user = two_buttons()
+  _ = user.look(50, 50, 410ms)
+  expect user.blink(400ms) == [] and user.rings() == "a 50"
+  expect user.look(50, 50, 300ms) == []
+  expect user.look(50, 50, 10ms) == [:click("a")]
+}
+
+test "a long loss starts the dwell again" {
+  var user = two_buttons()
+  _ = user.look(50, 50, 700ms)
+  if each(true, false) { expect user.blink(2s) == [] } else { user.now += 2s }
+  expect user.look(50, 50, 700ms) == []
+  expect user.look(50, 50, 10ms) == [:click("a")]
+}
+
+test "a silence from the tracker doesn't count" {
+  var user = two_buttons()
+  _ = user.look(50, 50, 410ms)
+  for _ in 0..20 {
+    user.now += 300ms
+    expect user.look(50, 50, 10ms) == [] and user.rings() == "a 50"
+  }
+}
+
+test "a glance away drains some of the progress" {
+  var user = two_buttons()
+  _ = user.look(50, 50, 650ms)
+  expect user.rings() == "a 90"
+  expect user.look(350, 50, 220ms) == [] and user.rings() == "a 50, b 18"
+}
+
+test "glancing between two targets chooses neither" {
+  var user = two_buttons()
+  glance = each(150ms, 300ms, 600ms)
+  for _ in 0..30 {
+    expect user.look(50, 50, glance) + user.look(350, 50, glance) == []
+  }
+}
+
+test "progress follows a target through a new layout, and goes when the target does" {
+  var user = two_buttons()
+  _ = user.look(50, 50, 400ms)
+  user.pointer.set_targets([tile("b", 300, 0), tile("a", 10, 10)])
+  expect user.look(50, 50, 10ms) == [] and user.rings() == "a 50"
+  user.pointer.set_targets([tile("c", 10, 10)])
+  expect user.look(50, 50, 60ms) == [] and user.rings() == "c 10"
+}
+
+test "a bad layout is refused" {
+  var pointer = Pointer()
+  expect pointer.set_targets([tile("a", 0, 0), tile("a", 300, 0)]) fails :duplicate_id("a")
+  bounds = Rect(0.0, 0.0, each(0.0, -1.0, 0.0 / 0.0, F64.infinity()), 10.0)
+  expect pointer.set_targets([Target { id: "flat", bounds }]) fails :no_area("flat")
+}
+
+test "time can only go back if tracking is restarted" {
+  var user = two_buttons()
+  _ = user.look(50, 50, 700ms)
+  user.now = 0s
+  expect user.look(50, 50, 10ms) fails OutOfOrder { at: 10ms, previous: 700ms }
+  user.pointer.restart_tracking()
+  expect user.look(50, 50, 700ms) == []
+  expect user.look(50, 50, 10ms) == [:click("a")]
+}

@@ -1,0 +1,40 @@
+// A simulated user with a tracker that reports every 10 ms.
+import ./dwell { Action, Frame, Point, Pointer, Rect, Sample, Settings, Target }
+
+pub data User { pointer: Pointer, now: Duration = 0s, frame: Frame? = none }
+
+pub fn User.new(targets: List<Target>, settings: Settings = Settings {}) -> User {
+  var pointer = Pointer(settings)
+  pointer.set_targets(targets)
+  User { pointer }
+}
+
+// Reports the same position for a while, and returns the actions.
+pub fn User.hold(edit self, position: Point?, duration: Duration) -> List<Action> {
+  var actions = List<Action>()
+  for _ in 0..duration / 10ms {
+    @now += 10ms
+    frame = @pointer.feed(Sample { at: @now, position })
+    actions += frame.actions
+    @frame = frame
+  }
+
+  actions
+}
+
+pub fn User.look(edit self, x: Int, y: Int, duration: Duration) -> List<Action> {
+  @hold(Point(F64(x), F64(y)), duration)
+}
+
+pub fn User.blink(edit self, duration: Duration) -> List<Action> { @hold(none, duration) }
+
+// Each ring's target, and its progress in percent.
+pub fn User.rings(self) -> Text {
+  frame = @frame else return ""
+  frame.rings.map(ring => "{ring.target} {(ring.progress * 100.0).round()}").join(", ")
+}
+
+// A target that's 100 wide and high.
+pub fn tile(id: Str, x: Int, y: Int) -> Target {
+  Target { id, bounds: Rect(F64(x), F64(y), 100.0, 100.0) }
+}
