@@ -10,6 +10,7 @@ import ./aim
 import ./charges { Charges }
 import ./gaze { Gaze }
 import ./geometry
+import ./latch { Latch }
 import ./tuning
 
 pub type Point = geometry.Point
@@ -30,6 +31,7 @@ pub data Ring { target: Text, center: Point, progress: F64 }
 pub data Frame {
   cursor: Point?,  // It's none while tracking is lost for longer than a blink.
   motion: Motion,
+  is_spent: Bool,  // This look has acted, and nothing charges until the user looks elsewhere.
   rings: List<Ring>,
   actions: List<Action>,  // Carry these out in order.
 }
@@ -57,6 +59,7 @@ pub type Pointer {
   pub readonly targets: List<Target> = [],
   gaze: Gaze = Gaze(),
   charges: Charges = Charges(),
+  latch: Latch? = none,
 }
 
 pub fn Pointer.new(settings: Settings = Settings {}) -> Pointer { Pointer { settings } }
@@ -68,6 +71,7 @@ pub fn Pointer.set_targets(edit self, take targets: List<Target>) fails LayoutEr
 
   check_layout(targets)
   @charges.retain(id => targets.any(target => target.id == id))
+  if edit @latch is some(latch) { latch.follow_layout(targets) }
   @targets = targets
 }
 
@@ -96,7 +100,7 @@ pub fn Pointer.feed(edit self, sample: Sample) -> Frame fails OutOfOrder {
   var actions = List<Action>()
   if @gaze.motion is :jumping { @charges.drain(interval.tracked, _ => false) }
   if @gaze.motion is :steady and cursor is some(point) { actions = @watch(point, interval) }
-  Frame { cursor, motion: @gaze.motion, rings: @rings(), actions }
+  Frame { cursor, motion: @gaze.motion, is_spent: @latch is not none, rings: @rings(), actions }
 }
 
 // Call this if the tracker restarts, since its next sample may then have any time.
@@ -108,6 +112,11 @@ pub fn Pointer.restart_tracking(edit self) {
 // Charges what a steady look is on, and activates it once it's full.
 fn Pointer.watch(edit self, cursor: Point, interval: gaze.Interval) -> List<Action> {
   watched = aim.candidates(@targets, cursor, @settings)
+  if @latch is some(latch) {
+    if latch.is_released_by(cursor, watched, @settings) { @latch = none }
+    return []
+  }
+
   @charges.drain(interval.tracked, id => watched.any(target => target.id == id))
   if interval.steady == 0s { return [] }
 
@@ -115,6 +124,7 @@ fn Pointer.watch(edit self, cursor: Point, interval: gaze.Interval) -> List<Acti
   @charges.add(target.id, interval.steady)
   if @charges.attention(target.id) < target.dwell_time(@settings) { return [] }
   @charges = Charges()
+  @latch = Latch { spot: cursor, target }
   [:click(target.id)]
 }
 

@@ -88,3 +88,65 @@ test "time can only go back if tracking is restarted" {
   expect user.look(50, 50, 700ms) == []
   expect user.look(50, 50, 10ms) == [:click("a")]
 }
+
+test "a stare clicks once, and looking away and back clicks again" {
+  var user = two_buttons()
+  expect user.look(50, 50, 10s) == [:click("a")] and user.frame?.is_spent == true
+  expect user.look(each(200, 350), 50, 150ms) == [] and user.frame?.is_spent == false
+  expect user.look(50, 50, 10s) == [:click("a")]
+}
+
+test "no blink, loss, restart or burst of noise turns a stare into two clicks" {
+  var user = two_buttons()
+  expect user.look(50, 50, 1s) == [:click("a")]
+  match each(0..5) {
+    0 => _ = user.blink(200ms)
+    1 => _ = user.blink(5s)
+    2 => user.pointer.restart_tracking()
+    3 => _ = user.look(350, 50, 90ms)
+    else => for step in 0..50 { _ = user.look(200 + step * 50, 700, 10ms) }
+  }
+
+  expect user.look(50, 50, 3s) == []
+}
+
+test "wandering over a large target clicks it once" {
+  var user = User([Target { id: "page", bounds: Rect(0.0, 0.0, 800.0, 600.0) }])
+  expect user.look(50, 50, 1s) == [:click("page")]
+  expect user.look(700, 500, 1s) + user.look(820, 100, 1s) + user.look(50, 50, 1s) == []
+}
+
+test "what appears under a look that has clicked isn't clicked too" {
+  var user = User([tile("next", 0, 0)])
+  expect user.look(20, 20, 1s) == [:click("next")]
+  user.pointer.set_targets([tile("erase", 5, 5)])
+  expect user.look(20, 20, 3s) == []
+  user.pointer.set_targets([tile("erase", 0, 0)])
+  expect user.look(80, 80, 3s) == []
+}
+
+test "a target that vanishes for a moment isn't clicked again" {
+  var user = User([tile("a", 0, 0)])
+  expect user.look(20, 20, 1s) == [:click("a")]
+  user.pointer.set_targets([])
+  expect user.look(80, 80, 1s) == []
+  user.pointer.set_targets([tile("a", 0, 0)])
+  expect user.look(80, 80, 3s) == []
+}
+
+test "following a moving target clicks it once" {
+  var user = User([]), actions = List<Action>()
+  for x in 0..500 {
+    user.pointer.set_targets([tile("duck", x, 0)])
+    actions += user.look(x + 50, 50, 10ms)
+  }
+
+  expect actions == [:click("duck")]
+}
+
+test "a head that turns slowly to the next target clicks that one too" {
+  var user = User([tile("a", 0, 0), tile("b", 100, 0)])
+  var actions = user.look(50, 50, 1s)
+  for x in 50..150 { actions += user.look(x, 50, 20ms) }
+  expect actions + user.look(150, 50, 1s) == [:click("a"), :click("b")]
+}
