@@ -4,23 +4,28 @@ import ./tuning { Span }
 // Attention drains faster than it gathers, so glancing between two targets never chooses either.
 const drain_rate = 2
 
-pub data Charge { id: Text, attention: Span }
+// A look that singles a target out works toward activating it. One that can't tell it from a
+// neighbor only works toward magnifying them.
+pub type Purpose = activate | magnify
+
+pub data Charge { id: Text, purpose: Purpose, attention: Span }
 
 // It only has the targets with some attention, so it stays short on a screen of any size.
 pub type Charges { pub readonly entries: List<Charge> = [] }
 
 pub fn Charges.new() -> Charges { Charges {} }
 
-pub fn Charges.attention(self, id: Str) -> Span {
-  @entries.first_where(charge => charge.id == id)?.attention else 0s
-}
-
-pub fn Charges.add(edit self, id: Str, time: Span) {
-  if edit @entries.first_where(charge => charge.id == id) is some(charge) {
-    charge.attention += time
-  } else if time > 0s {
-    @entries.push(Charge { id, attention: time })
+// Returns the attention that the target now has for that purpose.
+pub fn Charges.add(edit self, id: Str, purpose: Purpose, time: Span) -> Span {
+  for edit charge in @entries {
+    if charge.id == id and charge.purpose == purpose {
+      charge.attention += time
+      return charge.attention
+    }
   }
+
+  @entries.push(Charge { id, purpose, attention: time })
+  time
 }
 
 pub fn Charges.drain(edit self, time: Span, is_spared: fn(Str) -> Bool) {

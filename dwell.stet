@@ -7,10 +7,11 @@
 pub module
 
 import ./aim
-import ./charges { Charges }
+import ./charges { Charge, Charges }
 import ./gaze { Gaze }
 import ./geometry
 import ./latch { Latch }
+import ./magnifier
 import ./tuning
 
 pub type Point = geometry.Point
@@ -22,11 +23,13 @@ pub type Span = tuning.Span
 pub type Sample = gaze.Sample
 pub type Motion = gaze.Motion
 pub type Target = aim.Target
+pub type Purpose = charges.Purpose
+pub type Magnification = magnifier.Magnification
 
-pub type Action = | click(Text)
+pub type Action = click(Text) | magnify(Magnification)
 
 // Progress runs from 0 to 1.
-pub data Ring { target: Text, center: Point, progress: F64 }
+pub data Ring { target: Text, purpose: Purpose, center: Point, progress: F64 }
 
 pub data Frame {
   cursor: Point?,  // It's none while tracking is lost for longer than a blink.
@@ -100,7 +103,8 @@ pub fn Pointer.feed(edit self, sample: Sample) -> Frame fails OutOfOrder {
   var actions = List<Action>()
   if @gaze.motion is :jumping { @charges.drain(interval.tracked, _ => false) }
   if @gaze.motion is :steady and cursor is some(point) { actions = @watch(point, interval) }
-  Frame { cursor, motion: @gaze.motion, is_spent: @latch is not none, rings: @rings(), actions }
+  rings = @charges.entries.map(charge => @ring(charge))
+  Frame { cursor, motion: @gaze.motion, is_spent: @latch is not none, rings, actions }
 }
 
 // Call this if the tracker restarts, since its next sample may then have any time.
@@ -109,7 +113,7 @@ pub fn Pointer.restart_tracking(edit self) {
   @charges = Charges()
 }
 
-// Charges what a steady look is on, and activates it once it's full.
+// Charges what a steady look is on, and acts once a charge is full.
 fn Pointer.watch(edit self, cursor: Point, interval: gaze.Interval) -> List<Action> {
   watched = aim.candidates(@targets, cursor, @settings)
   if @latch is some(latch) {
@@ -118,26 +122,41 @@ fn Pointer.watch(edit self, cursor: Point, interval: gaze.Interval) -> List<Acti
   }
 
   @charges.drain(interval.tracked, id => watched.any(target => target.id == id))
-  if interval.steady == 0s { return [] }
+  if interval.steady == 0s or not @charge(watched, interval.steady) { return [] }
 
-  [target] = watched else return []
-  @charges.add(target.id, interval.steady)
-  if @charges.attention(target.id) < target.dwell_time(@settings) { return [] }
   @charges = Charges()
-  @latch = Latch { spot: cursor, target }
-  [:click(target.id)]
+  if watched is [target] {
+    @latch = Latch { spot: cursor, target }
+    return [:click(target.id)]
+  }
+
+  @latch = Latch { spot: cursor, target: none }
+  [:magnify(magnifier.request(watched, cursor, @settings))]
 }
 
-fn Pointer.rings(self) -> List<Ring> {
-  @charges.entries.map(charge => {
-    target = @targets.first_where(target => target.id == charge.id)
-      else panic("only a target in the layout has a charge")
-    ring(target, charge.attention, target.dwell_time(@settings))
-  })
+// Returns true if that fills any of their charges.
+fn Pointer.charge(edit self, watched: [Target], time: Span) -> Bool {
+  purpose: Purpose = if watched.size == 1 { :activate } else { :magnify }
+  for target in watched {
+    if @charges.add(target.id, purpose, time) >= needed(target, purpose, @settings) { return true }
+  }
+
+  false
 }
 
-// A new layout can shorten a target's dwell to less than it has gathered. Its ring is then full.
-fn ring(target: Target, attention: Duration, needed: Dwell) -> Ring {
-  progress = min(attention, needed).float_seconds() / needed.float_seconds()
-  Ring { target: target.id, center: target.bounds.center(), progress }
+fn needed(target: Target, purpose: Purpose, settings: Settings) -> Dwell {
+  match purpose {
+    :activate => target.dwell_time(settings)
+    :magnify => settings.dwell
+  }
+}
+
+fn Pointer.ring(self, charge: Charge) -> Ring {
+  target = @targets.first_where(target => target.id == charge.id)
+    else panic("only a target in the layout has a charge")
+
+  // A new layout can shorten a target's dwell to less than it has gathered. Its ring is then full.
+  full = needed(target, charge.purpose, @settings)
+  progress = min(charge.attention, full).float_seconds() / full.float_seconds()
+  Ring { target: target.id, purpose: charge.purpose, center: target.bounds.center(), progress }
 }

@@ -6,7 +6,8 @@ fn two_buttons() -> User { User([tile("a", 0, 0), tile("b", 300, 0)]) }
 test "a steady look fills a ring and then clicks" {
   var user = two_buttons()
   expect user.look(40, 60, 410ms) == []
-  expect user.frame?.rings == [Ring { target: "a", center: Point(50.0, 50.0), progress: 0.5 }]
+  ring = Ring { target: "a", purpose: :activate, center: Point(50.0, 50.0), progress: 0.5 }
+  expect user.frame?.rings == [ring]
   expect user.frame?.cursor == Point(40.0, 60.0)
   expect user.look(40, 60, 290ms) == []
   expect user.look(40, 60, 10ms) == [:click("a")] and user.rings() == ""
@@ -149,4 +150,45 @@ test "a head that turns slowly to the next target clicks that one too" {
   var actions = user.look(50, 50, 1s)
   for x in 50..150 { actions += user.look(x, 50, 20ms) }
   expect actions + user.look(150, 50, 1s) == [:click("a"), :click("b")]
+}
+
+fn two_neighbors() -> User {
+  User([tile("a", 0, 0), tile("b", 100, 0), tile("far", 900, 0)])
+}
+
+test "a look between two neighbors asks once for magnification" {
+  var user = two_neighbors()
+  expect user.look(100, 50, 410ms) == [] and user.rings() == "a 50?, b 50?"
+  area = Rect(20.0, -30.0, 160.0, 160.0)
+  expect user.look(100, 50, 10s) == [:magnify(Magnification { between: ["a", "b"], area })]
+}
+
+test "the magnified layout lets the user choose" {
+  var user = two_neighbors()
+  [:magnify(request)] = user.look(100, 50, 1s) else panic("it should ask")
+  layout = request.layout(user.pointer.targets, Rect(0.0, 0.0, 480.0, 480.0))
+  expect layout == [
+    Target { id: "a", bounds: Rect(0.0, 90.0, 240.0, 300.0) },
+    Target { id: "b", bounds: Rect(240.0, 90.0, 240.0, 300.0) },
+  ]
+
+  // The look that asked is now well within reach of a, and mustn't choose it.
+  user.pointer.set_targets(layout)
+  expect user.look(100, 70, 2s) == []
+  expect user.look(360, 240, 1s) == [:click("b")]
+}
+
+test "time between two neighbors doesn't count toward clicking either" {
+  var user = two_neighbors()
+  expect user.look(100, 50, 600ms) + user.look(40, 50, 700ms) == []
+  expect user.look(40, 50, 10ms) == [:click("a")]
+}
+
+test "a look that hovers on the edge of being clear still gets an answer" {
+  var user = two_neighbors(), actions = List<Action>()
+  for _ in 0..10 {
+    actions += user.look(80, 50, 100ms) + user.look(100, 50, 100ms)
+  }
+
+  expect actions.size == 1
 }

@@ -28,10 +28,15 @@ pub fn User.look(edit self, x: Int, y: Int, duration: Duration) -> List<Action> 
 
 pub fn User.blink(edit self, duration: Duration) -> List<Action> { @hold(none, duration) }
 
-// Each ring's target, and its progress in percent.
+// Each ring's target, and its progress in percent. A ? marks progress toward magnifying.
 pub fn User.rings(self) -> Text {
   frame = @frame else return ""
-  frame.rings.map(ring => "{ring.target} {(ring.progress * 100.0).round()}").join(", ")
+  frame.rings
+    .map(ring => {
+      mark = if ring.purpose is :magnify { "?" } else { "" }
+      "{ring.target} {(ring.progress * 100.0).round()}{mark}"
+    })
+    .join(", ")
 }
 
 // A target that's 100 wide and high.
