@@ -1,25 +1,23 @@
 // Decides which targets a look could be meant for.
 import ./geometry { Point, Rect }
-import ./tuning { Dwell, Settings }
+import ./targets { Mode, Target }
+import ./tuning { Settings }
 
-// Something on the screen that can be chosen. Its id names it from one layout to the next.
-pub data Target {
-  id: Text,
-  bounds: Rect,
-  dwell: Dwell? = none,  // If it's given, it replaces the dwell in the settings.
-}
+// Returns the live targets that a look at this point can't tell apart, so it's only clear if
+// there's exactly one. Where targets overlap, a later one is on top.
+pub fn candidates(layout: [Target], mode: Mode, point: Point, settings: Settings) -> List<Target> {
+  var nearest = F64.infinity()
+  for target in layout {
+    if target.is_live(mode) { nearest = min(nearest, target.bounds.distance_to(point)) }
+  }
 
-pub fn Target.dwell_time(self, settings: Settings) -> Dwell { @dwell else settings.dwell }
+  if nearest > settings.reach { return [] }
 
-// Returns the targets that a look at this point can't tell apart, so it's only clear if there's
-// exactly one. Where targets overlap, a later one is on top.
-pub fn candidates(targets: [Target], point: Point, settings: Settings) -> List<Target> {
-  nearest = targets.min_by(target => target.bounds.distance_to(point)) else return []
-  distance = nearest.bounds.distance_to(point)
-  if distance > settings.reach { return [] }
-
-  close = targets.filter(other => other.bounds.distance_to(point) - distance < settings.separation)
-  window = Rect.around(point, distance + settings.separation)
+  close = layout.filter(
+    target => target.is_live(mode)
+      and target.bounds.distance_to(point) - nearest < settings.separation
+  )
+  window = Rect.around(point, nearest + settings.separation)
   var visible = List<Target>()
   for index, target in close {
     part = target.bounds.clipped_to(window)

@@ -1,5 +1,7 @@
 fn aimed_at(targets: [Target], x: Int, y: Int) -> Text {
-  candidates(targets, Point(F64(x), F64(y)), Settings {}).map(target => target.id).join(" ")
+  candidates(targets, :pointing, Point(F64(x), F64(y)), Settings {})
+    .map(target => target.id)
+    .join(" ")
 }
 
 fn square(id: Str, x: Int, y: Int, side: Int) -> Target {
@@ -61,7 +63,7 @@ test "a target is singled out only if all that don't overlap it are clearly fart
   }
 
   origin = Point(0.0, 0.0)
-  found = candidates(targets, origin, Settings {})
+  found = candidates(targets, :pointing, origin, Settings {})
   expect found.is_empty() == targets.all(target => target.bounds.distance_to(origin) > 30.0)
   if found is [only] {
     limit = only.bounds.distance_to(origin) + 10.0

@@ -12,6 +12,7 @@ import ./gaze { Gaze }
 import ./geometry
 import ./latch { Latch }
 import ./magnifier
+import ./targets
 import ./tuning
 
 pub type Point = geometry.Point
@@ -22,11 +23,13 @@ pub type Dwell = tuning.Dwell
 pub type Span = tuning.Span
 pub type Sample = gaze.Sample
 pub type Motion = gaze.Motion
-pub type Target = aim.Target
+pub type Target = targets.Target
+pub type Role = targets.Role
+pub type Mode = targets.Mode
 pub type Purpose = charges.Purpose
 pub type Magnification = magnifier.Magnification
 
-pub type Action = click(Text) | magnify(Magnification)
+pub type Action = click(Text) | magnify(Magnification) | rest | wake
 
 // Progress runs from 0 to 1.
 pub data Ring { target: Text, purpose: Purpose, center: Point, progress: F64 }
@@ -39,13 +42,14 @@ pub data Frame {
   actions: List<Action>,  // Carry these out in order.
 }
 
-pub type LayoutError = duplicate_id(Text) | no_area(Text)
+pub type LayoutError = duplicate_id(Text) | no_area(Text) | second_wake_target(Text)
 
 LayoutError is Shown {
   fn text(self) -> Text {
     match self {
       :duplicate_id(id) => "two targets have the id {id}"
       :no_area(id) => "the target {id} needs a positive, finite width and height"
+      :second_wake_target(id) => "the target {id} is a second wake target"
     }
   }
 }
@@ -60,6 +64,7 @@ OutOfOrder is Shown {
 pub type Pointer {
   pub readonly settings: Settings,
   pub readonly targets: List<Target> = [],
+  pub readonly mode: Mode = :pointing,
   gaze: Gaze = Gaze(),
   charges: Charges = Charges(),
   latch: Latch? = none,
@@ -67,23 +72,33 @@ pub type Pointer {
 
 pub fn Pointer.new(settings: Settings = Settings {}) -> Pointer { Pointer { settings } }
 
-// Replaces the layout. Where targets overlap, a later one is on top. A target that stays keeps its
-// progress, even if it has moved.
+// Replaces the layout. Where targets overlap, a later one is on top. A target that keeps its id
+// and role keeps its progress, even if it has moved.
 pub fn Pointer.set_targets(edit self, take targets: List<Target>) fails LayoutError {
   claim if fails { identical(self, old self) }
 
   check_layout(targets)
-  @charges.retain(id => targets.any(target => target.id == id))
+  @charges.retain(id => role_of(id, targets) == role_of(id, @targets))
   if edit @latch is some(latch) { latch.follow_layout(targets) }
   @targets = targets
 }
 
+fn role_of(id: Str, targets: [Target]) -> Role? {
+  targets.first_where(target => target.id == id)?.role
+}
+
 fn check_layout(targets: [Target]) fails LayoutError {
-  var ids = Set<Text>()
+  var ids = Set<Text>(), has_wake = false
   for target in targets {
     if ids.has(target.id) { fail :duplicate_id(target.id) }
     if not target.bounds.has_area() { fail :no_area(target.id) }
     ids.add(target.id)
+
+    // Rest mode can't magnify, so two that were close together could leave the user unable to wake.
+    if target.role is :wake {
+      if has_wake { fail :second_wake_target(target.id) }
+      has_wake = true
+    }
   }
 }
 
@@ -107,6 +122,19 @@ pub fn Pointer.feed(edit self, sample: Sample) -> Frame fails OutOfOrder {
   Frame { cursor, motion: @gaze.motion, is_spent: @latch is not none, rings, actions }
 }
 
+// Starts rest mode, as a rest target would. Like `wake`, it returns the actions to carry out.
+pub fn Pointer.rest(edit self) -> List<Action> {
+  if @mode is :resting { return [] }
+  @enter(:resting)
+  [:rest]
+}
+
+pub fn Pointer.wake(edit self) -> List<Action> {
+  if @mode is not :resting { return [] }
+  @enter(:pointing)
+  [:wake]
+}
+
 // Call this if the tracker restarts, since its next sample may then have any time.
 pub fn Pointer.restart_tracking(edit self) {
   @gaze = Gaze()
@@ -115,7 +143,7 @@ pub fn Pointer.restart_tracking(edit self) {
 
 // Charges what a steady look is on, and acts once a charge is full.
 fn Pointer.watch(edit self, cursor: Point, interval: gaze.Interval) -> List<Action> {
-  watched = aim.candidates(@targets, cursor, @settings)
+  watched = aim.candidates(@targets, @mode, cursor, @settings)
   if @latch is some(latch) {
     if latch.is_released_by(cursor, watched, @settings) { @latch = none }
     return []
@@ -127,11 +155,25 @@ fn Pointer.watch(edit self, cursor: Point, interval: gaze.Interval) -> List<Acti
   @charges = Charges()
   if watched is [target] {
     @latch = Latch { spot: cursor, target }
-    return [:click(target.id)]
+    return @activate(target)
   }
 
   @latch = Latch { spot: cursor, target: none }
   [:magnify(magnifier.request(watched, cursor, @settings))]
+}
+
+fn Pointer.activate(edit self, target: Target) -> List<Action> {
+  match target.role {
+    :button => [:click(target.id)]
+    :rest => @rest()
+    :wake => @wake()
+  }
+}
+
+// Attention that was gathered in one mode means nothing in another.
+fn Pointer.enter(edit self, mode: Mode) {
+  @mode = mode
+  @charges = Charges()
 }
 
 // Returns true if that fills any of their charges.

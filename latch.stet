@@ -1,6 +1,6 @@
 // Remembers a look that has acted, so that it can't act again until the user has looked away.
-import ./aim { Target }
 import ./geometry { Point }
+import ./targets { Target }
 import ./tuning { Settings }
 
 // The spot protects whatever appears under a still gaze, and the target protects a large one that

@@ -1,6 +1,6 @@
 // Describes the part of the screen to enlarge, and lays out its targets once it's enlarged.
-import ./aim { Target }
 import ./geometry { Point, Rect }
+import ./targets { Target }
 import ./tuning { Settings }
 
 pub data Magnification {

@@ -6,6 +6,8 @@ pub type Dwell = Duration where it > 0s
 pub data Settings {
   // How much steady attention activates a target. It starts to gather once a look has settled.
   dwell: Dwell = 600ms,
+  // The same for the wake target. It's longer because a resting user isn't minding their gaze.
+  wake_dwell: Dwell = 1500ms,
   // How far a sample may be from the center of a look and still belong to it. Make it about three
   // times the tracker's jitter.
   look_radius: Distance = 40.0,
