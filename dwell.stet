@@ -67,7 +67,7 @@ pub type Pointer {
   pub readonly mode: Mode = :pointing,
   gaze: Gaze = Gaze(),
   charges: Charges = Charges(),
-  latch: Latch? = none,
+  latch: Latch = Latch {},
 }
 
 pub fn Pointer.new(settings: Settings = Settings {}) -> Pointer { Pointer { settings } }
@@ -79,7 +79,7 @@ pub fn Pointer.set_targets(edit self, take targets: List<Target>) fails LayoutEr
 
   check_layout(targets)
   @charges.retain(id => role_of(id, targets) == role_of(id, @targets))
-  if edit @latch is some(latch) { latch.follow_layout(targets) }
+  @latch.follow_layout(targets)
   @targets = targets
 }
 
@@ -119,7 +119,7 @@ pub fn Pointer.feed(edit self, sample: Sample) -> Frame fails OutOfOrder {
   if @gaze.motion is :jumping { @charges.drain(interval.tracked, _ => false) }
   if @gaze.motion is :steady and cursor is some(point) { actions = @watch(point, interval) }
   rings = @charges.entries.map(charge => @ring(charge))
-  Frame { cursor, motion: @gaze.motion, is_spent: @latch is not none, rings, actions }
+  Frame { cursor, motion: @gaze.motion, is_spent: @latch.is_closed(), rings, actions }
 }
 
 // Starts rest mode, as a rest target would. Like `wake`, it returns the actions to carry out.
@@ -144,8 +144,8 @@ pub fn Pointer.restart_tracking(edit self) {
 // Charges what a steady look is on, and acts once a charge is full.
 fn Pointer.watch(edit self, cursor: Point, interval: gaze.Interval) -> List<Action> {
   watched = aim.candidates(@targets, @mode, cursor, @settings)
-  if @latch is some(latch) {
-    if latch.is_released_by(cursor, watched, @settings) { @latch = none }
+  if @latch.is_closed() {
+    @latch.follow_look(cursor, watched, @settings)
     return []
   }
 
@@ -158,7 +158,7 @@ fn Pointer.watch(edit self, cursor: Point, interval: gaze.Interval) -> List<Acti
     return @activate(target)
   }
 
-  @latch = Latch { spot: cursor, target: none }
+  @latch = Latch { spot: cursor }
   [:magnify(magnifier.request(watched, cursor, @settings))]
 }
 

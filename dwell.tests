@@ -249,3 +249,12 @@ test "there can only be one wake target" {
   var pointer = Pointer()
   expect pointer.set_targets([wake, Target { ..wake, id: "too" }]) fails :second_wake_target("too")
 }
+
+test "the user can come back to where they clicked, for something new" {
+  page = Target { id: "page", bounds: Rect(0.0, 0.0, 800.0, 600.0) }
+  var user = User([page])
+  expect user.look(50, 50, 1s) == [:click("page")]
+  user.pointer.set_targets([page, tile("popup", 0, 0)])
+  expect user.look(50, 50, 2s) + user.look(500, 500, 1s) == []
+  expect user.look(50, 50, 1s) == [:click("popup")]
+}

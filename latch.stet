@@ -4,13 +4,19 @@ import ./targets { Target }
 import ./tuning { Settings }
 
 // The spot protects whatever appears under a still gaze, and the target protects a large one that
-// the gaze wanders over. A look that asked for magnification has no target.
-pub data Latch { spot: Point, target: Target? }
+// the gaze wanders over. Each is forgotten once the user has left it, the spot first.
+pub data Latch { spot: Point? = none, target: Target? = none }
 
-// Whether a steady look at this point, with these candidates, has left both behind.
-pub fn Latch.is_released_by(self, point: Point, watched: [Target], settings: Settings) -> Bool {
-  if @spot.distance_to(point) <= settings.look_radius { return false }
-  target = @target else return true
+pub fn Latch.is_closed(self) -> Bool { @spot is not none or @target is not none }
+
+// Takes note of a steady look at this point, with these candidates.
+pub fn Latch.follow_look(edit self, point: Point, watched: [Target], settings: Settings) {
+  if @spot is some(spot) and spot.distance_to(point) <= settings.look_radius { return }
+  @spot = none
+  if @target is some(target) and has_left(target, point, watched, settings) { @target = none }
+}
+
+fn has_left(target: Target, point: Point, watched: [Target], settings: Settings) -> Bool {
   if watched.is_empty() { return target.bounds.distance_to(point) > settings.reach }
 
   // To the user, a target that takes another's exact place is the same button.
@@ -18,7 +24,7 @@ pub fn Latch.is_released_by(self, point: Point, watched: [Target], settings: Set
 }
 
 // Keeps up with a target that moves. One that's gone is remembered where it last was.
-pub fn Latch.follow_layout(edit self, targets: [Target]) {
+pub fn Latch.follow_layout(edit self, layout: [Target]) {
   id = @target?.id else return
-  if targets.first_where(target => target.id == id) is some(moved) { @target = moved }
+  if layout.first_where(target => target.id == id) is some(moved) { @target = moved }
 }
