@@ -29,7 +29,18 @@ pub type Mode = targets.Mode
 pub type Purpose = charges.Purpose
 pub type Magnification = magnifier.Magnification
 
-pub type Action = click(Text) | magnify(Magnification) | rest | wake
+// Each Text is a target's id. Every pick_up is followed by one drop or one cancel_drag.
+pub type Action =
+  | click(Text)
+  | pick_up(Text)
+  | drop(Drop)
+  | cancel_drag(Text)
+  | magnify(Magnification)
+  | rest
+  | wake
+
+// The position is the point of the zone that's nearest to the cursor.
+pub data Drop { item: Text, zone: Text, at: Point }
 
 // Progress runs from 0 to 1.
 pub data Ring { target: Text, purpose: Purpose, center: Point, progress: F64 }
@@ -68,6 +79,7 @@ pub type Pointer {
   gaze: Gaze = Gaze(),
   charges: Charges = Charges(),
   latch: Latch = Latch {},
+  drop_spot: Point? = none,  // Where the gaze was when the dwell to drop last started.
 }
 
 pub fn Pointer.new(settings: Settings = Settings {}) -> Pointer { Pointer { settings } }
@@ -122,17 +134,26 @@ pub fn Pointer.feed(edit self, sample: Sample) -> Frame fails OutOfOrder {
   Frame { cursor, motion: @gaze.motion, is_spent: @latch.is_closed(), rings, actions }
 }
 
-// Starts rest mode, as a rest target would. Like `wake`, it returns the actions to carry out.
+// Starts rest mode, as a rest target would. Like `wake` and `cancel_drag`, it returns the actions
+// to carry out.
 pub fn Pointer.rest(edit self) -> List<Action> {
   if @mode is :resting { return [] }
+  var actions = @cancel_drag()
   @enter(:resting)
-  [:rest]
+  actions.push(:rest)
+  actions
 }
 
 pub fn Pointer.wake(edit self) -> List<Action> {
   if @mode is not :resting { return [] }
   @enter(:pointing)
   [:wake]
+}
+
+pub fn Pointer.cancel_drag(edit self) -> List<Action> {
+  :dragging(item) = copy @mode else return []
+  @enter(:pointing)
+  [:cancel_drag(item)]
 }
 
 // Call this if the tracker restarts, since its next sample may then have any time.
@@ -149,22 +170,40 @@ fn Pointer.watch(edit self, cursor: Point, interval: gaze.Interval) -> List<Acti
     return []
   }
 
+  if @mode is :dragging(_) { @restart_drop_if_moved(cursor) }
   @charges.drain(interval.tracked, id => watched.any(target => target.id == id))
   if interval.steady == 0s or not @charge(watched, interval.steady) { return [] }
 
   @charges = Charges()
   if watched is [target] {
     @latch = Latch { spot: cursor, target }
-    return @activate(target)
+    return @activate(target, cursor)
   }
 
   @latch = Latch { spot: cursor }
   [:magnify(magnifier.request(watched, cursor, @settings))]
 }
 
-fn Pointer.activate(edit self, target: Target) -> List<Action> {
+// A drop chooses a place as well as a zone, so its dwell has to be spent in one spot.
+fn Pointer.restart_drop_if_moved(edit self, cursor: Point) {
+  if @drop_spot is some(spot) and spot.distance_to(cursor) <= @settings.look_radius { return }
+  @drop_spot = cursor
+  @charges = Charges()
+}
+
+fn Pointer.activate(edit self, target: Target, cursor: Point) -> List<Action> {
   match target.role {
     :button => [:click(target.id)]
+    :draggable if @mode is :dragging(_) => @cancel_drag()
+    :draggable => {
+      @enter(:dragging(target.id))
+      [:pick_up(target.id)]
+    }
+    :drop_zone => {
+      :dragging(item) = copy @mode else panic("a drop zone is only live during a drag")
+      @enter(:pointing)
+      [:drop(Drop { item, zone: target.id, at: target.bounds.nearest_to(cursor) })]
+    }
     :rest => @rest()
     :wake => @wake()
   }

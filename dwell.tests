@@ -258,3 +258,81 @@ test "the user can come back to where they clicked, for something new" {
   expect user.look(50, 50, 2s) + user.look(500, 500, 1s) == []
   expect user.look(50, 50, 1s) == [:click("popup")]
 }
+
+fn desk() -> User {
+  User([
+    Target { id: "canvas", bounds: Rect(0.0, 0.0, 800.0, 600.0), role: :drop_zone },
+    Target { ..tile("card", 0, 0), role: :draggable },
+    Target { ..tile("other card", 1000, 0), role: :draggable },
+    tile("a", 1000, 200),
+    Target { ..tile("rest", 1000, 400), role: :rest },
+  ])
+}
+
+fn carrying_the_card() -> User {
+  var user = desk()
+  expect user.look(400, 300, 2s) == []
+  expect user.look(50, 50, 5s) == [:pick_up("card")] and user.pointer.mode == :dragging("card")
+  user
+}
+
+fn card_dropped_at(x: F64, y: F64) -> List<Action> {
+  [:drop(Drop { item: "card", zone: "canvas", at: Point(x, y) })]
+}
+
+test "one dwell picks up, and a second drops" {
+  var user = carrying_the_card()
+  expect user.look(400, 300, 5s) == card_dropped_at(400.0, 300.0)
+  expect user.pointer.mode == :pointing
+}
+
+test "a drop just outside its zone lands inside it" {
+  var user = carrying_the_card()
+  expect user.look(820, 300, 1s) == card_dropped_at(800.0, 300.0)
+}
+
+test "searching a zone for a place doesn't drop" {
+  var user = carrying_the_card()
+  for step in 0..6 { expect user.look(200 + step * 100, 300, 500ms) == [] }
+  for x in reverse 130..630 { expect user.look(x, 300, 10ms) == [] }
+  expect user.look(500, 100, 1s) == card_dropped_at(500.0, 100.0)
+}
+
+test "a drag ignores buttons and other items, and outlasts a loss of tracking" {
+  var user = carrying_the_card()
+  expect user.look(1050, 50, 2s) + user.look(1050, 250, 2s) + user.blink(10s) == []
+  expect user.look(400, 300, 1s) == card_dropped_at(400.0, 300.0)
+}
+
+test "a dropped item isn't picked up again until the user has looked away" {
+  var user = carrying_the_card()
+  _ = user.look(400, 300, 1s)
+  user.pointer.set_targets([Target { ..tile("card", 350, 250), role: :draggable }])
+  expect user.look(400, 300, 3s) + user.look(700, 500, 200ms) == []
+  expect user.look(400, 300, 1s) == [:pick_up("card")]
+}
+
+test "coming back to the item puts it back" {
+  var user = carrying_the_card()
+  expect user.look(400, 300, 300ms) + user.look(50, 50, 5s) == [:cancel_drag("card")]
+  expect user.pointer.mode == :pointing
+}
+
+test "resting puts the item back first" {
+  var user = carrying_the_card()
+  actions = if each(true, false) { user.look(1050, 450, 1s) } else { user.pointer.rest() }
+  expect actions == [:cancel_drag("card"), :rest] and user.pointer.mode == :resting
+}
+
+test "the caller can cancel a drag, even if the item has left the layout" {
+  var user = carrying_the_card()
+  user.pointer.set_targets([])
+  expect user.pointer.wake() == []
+  expect user.pointer.cancel_drag() == [:cancel_drag("card")] and user.pointer.cancel_drag() == []
+}
+
+test "a drop in a magnified view maps back to the screen" {
+  request = Magnification { between: ["a", "b"], area: Rect(20.0, -30.0, 160.0, 160.0) }
+  view = Rect(100.0, 100.0, 480.0, 320.0)
+  expect request.on_screen(Point(400.0, 260.0), view) == Point(120.0, 50.0)
+}

@@ -44,10 +44,12 @@ pub fn Rect.has_area(self) -> Bool {
   0.0 < @width() < F64.infinity() and 0.0 < @height() < F64.infinity()
 }
 
-// The distance to the nearest point of the rectangle, which is zero inside it.
-pub fn Rect.distance_to(self, point: Point) -> F64 {
-  point.distance_to(Point(min(max(point.x, @left), @right), min(max(point.y, @top), @bottom)))
+pub fn Rect.nearest_to(self, point: Point) -> Point {
+  Point(min(max(point.x, @left), @right), min(max(point.y, @top), @bottom))
 }
+
+// It's zero for a point inside the rectangle.
+pub fn Rect.distance_to(self, point: Point) -> F64 { point.distance_to(@nearest_to(point)) }
 
 pub fn Rect.contains(self, other: Rect) -> Bool {
   @left <= other.left and @top <= other.top and other.right <= @right and other.bottom <= @bottom

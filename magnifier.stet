@@ -24,6 +24,16 @@ pub fn Magnification.layout(self, targets: [Target], view: Rect) -> List<Target>
   })
 }
 
+// The place on the screen that a point in the view shows, such as the position of a drop.
+pub fn Magnification.on_screen(self, point: Point, view: Rect) -> Point {
+  require view.has_area()
+
+  Point(
+    @area.left + (point.x - view.left) / view.width() * @area.width(),
+    @area.top + (point.y - view.top) / view.height() * @area.height(),
+  )
+}
+
 fn Magnification.stretch(self, part: Rect, view: Rect) -> Rect {
   across = view.width() / @area.width()
   down = view.height() / @area.height()

@@ -4,10 +4,13 @@ import ./tuning { Dwell, Settings }
 
 pub type Role =
   | button
+  | draggable  // One dwell picks it up. Another, after looking away, puts it back.
+  | drop_zone
   | rest  // Starts rest mode.
   | wake  // Ends it.
 
-pub type Mode = pointing | resting
+// A drag holds the id of the item that was picked up.
+pub type Mode = pointing | dragging(Text) | resting
 
 // Something on the screen that can be chosen. Its id names it from one layout to the next.
 pub data Target {
@@ -20,7 +23,10 @@ pub data Target {
 // A target that isn't live is ignored altogether, so it neither rivals nor covers one that is.
 pub fn Target.is_live(self, mode: Mode) -> Bool {
   match @role {
-    :button | :rest => mode is :pointing
+    :button => mode is :pointing
+    :draggable => mode is :pointing or (mode is :dragging(item) and item == @id)
+    :drop_zone => mode is :dragging(_)
+    :rest => mode is not :resting
     :wake => mode is :resting
   }
 }
