@@ -8,6 +8,7 @@ pub module
 
 import ./aim
 import ./charges { Charge, Charges }
+import ./drift { Drift }
 import ./gaze { Gaze }
 import ./geometry
 import ./latch { Latch }
@@ -21,6 +22,7 @@ pub type Settings = tuning.Settings
 pub type Distance = tuning.Distance
 pub type Dwell = tuning.Dwell
 pub type Span = tuning.Span
+pub type Fraction = tuning.Fraction
 pub type Sample = gaze.Sample
 pub type Motion = gaze.Motion
 pub type Target = targets.Target
@@ -79,7 +81,8 @@ pub type Pointer {
   gaze: Gaze = Gaze(),
   charges: Charges = Charges(),
   latch: Latch = Latch {},
-  drop_spot: Point? = none,  // Where the gaze was when the dwell to drop last started.
+  drift: Drift = Drift(),
+  drop_spot: Point? = none,  // Where the cursor was when the dwell to drop last started.
 }
 
 pub fn Pointer.new(settings: Settings = Settings {}) -> Pointer { Pointer { settings } }
@@ -125,14 +128,25 @@ pub fn Pointer.feed(edit self, sample: Sample) -> Frame fails OutOfOrder {
 
   interval = @gaze.follow(sample, @settings)
   if interval.is_interrupted { @charges = Charges() }
-  cursor = @gaze.position()
+  position = @gaze.position()
 
   var actions = List<Action>()
   if @gaze.motion is :jumping { @charges.drain(interval.tracked, _ => false) }
-  if @gaze.motion is :steady and cursor is some(point) { actions = @watch(point, interval) }
+  if @gaze.motion is :steady and position is some(point) { actions = @watch(point, interval) }
+  cursor = position.map(point => @drift.correct(point))
   rings = @charges.entries.map(charge => @ring(charge))
   Frame { cursor, motion: @gaze.motion, is_spent: @latch.is_closed(), rings, actions }
 }
+
+// Says that the latest choice, of this target, was what the user meant, so that the offset can
+// learn from it. Returns false if that wasn't the latest choice, or was confirmed already.
+pub fn Pointer.confirm(edit self, id: Str) -> Bool { @drift.confirm(id, @settings) }
+
+// What's added to the tracker's position to get the cursor's.
+pub fn Pointer.offset(self) -> Point { @drift.offset }
+
+// Call this after the tracker is calibrated again, or for a new user.
+pub fn Pointer.forget_offset(edit self) { @drift = Drift() }
 
 // Starts rest mode, as a rest target would. Like `wake` and `cancel_drag`, it returns the actions
 // to carry out.
@@ -163,10 +177,11 @@ pub fn Pointer.restart_tracking(edit self) {
 }
 
 // Charges what a steady look is on, and acts once a charge is full.
-fn Pointer.watch(edit self, cursor: Point, interval: gaze.Interval) -> List<Action> {
+fn Pointer.watch(edit self, position: Point, interval: gaze.Interval) -> List<Action> {
+  cursor = @drift.correct(position)
   watched = aim.candidates(@targets, @mode, cursor, @settings)
   if @latch.is_closed() {
-    @latch.follow_look(cursor, watched, @settings)
+    @latch.follow_look(position, cursor, watched, @settings)
     return []
   }
 
@@ -176,11 +191,12 @@ fn Pointer.watch(edit self, cursor: Point, interval: gaze.Interval) -> List<Acti
 
   @charges = Charges()
   if watched is [target] {
-    @latch = Latch { spot: cursor, target }
+    @latch = Latch { spot: position, target }
+    @drift.note_choice(target, position)
     return @activate(target, cursor)
   }
 
-  @latch = Latch { spot: cursor }
+  @latch = Latch { spot: position }
   [:magnify(magnifier.request(watched, cursor, @settings))]
 }
 

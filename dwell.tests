@@ -336,3 +336,53 @@ test "a drop in a magnified view maps back to the screen" {
   view = Rect(100.0, 100.0, 480.0, 320.0)
   expect request.on_screen(Point(400.0, 260.0), view) == Point(120.0, 50.0)
 }
+
+test "a confirmed choice moves the offset part of the way, once" {
+  var user = two_buttons()
+  expect not user.pointer.confirm("a")
+  expect user.look(70, 10, 1s) == [:click("a")] and user.pointer.offset() == Point(0.0, 0.0)
+  expect not user.pointer.confirm("b")
+  expect user.pointer.confirm("a") and not user.pointer.confirm("a")
+  expect user.pointer.offset() == Point(-5.0, 10.0)
+  expect user.look(70, 10, 10ms) == [] and user.frame?.cursor == Point(65.0, 20.0)
+  user.pointer.forget_offset()
+  expect user.pointer.offset() == Point(0.0, 0.0)
+}
+
+// Clicks a target at the origin with a look at this point, and confirms it, 40 times over.
+fn trained(width: F64, height: F64, x: Int, y: Int) -> User {
+  var user = User([Target { id: "guide", bounds: Rect(0.0, 0.0, width, height) }])
+  for _ in 0..40 {
+    expect user.look(2000, 2000, 200ms) + user.look(x, y, 1s) == [:click("guide")]
+    expect user.pointer.confirm("guide")
+  }
+
+  user
+}
+
+test "a steady drift is learned, and then the right neighbor is chosen" {
+  var user = trained(40.0, 40.0, 55, 20)
+  expect user.pointer.offset().distance_to(Point(-35.0, 0.0)) < 0.01
+  user.pointer.set_targets([
+    Target { id: "meant", bounds: Rect(500.0, 0.0, 40.0, 40.0) },
+    Target { id: "next", bounds: Rect(540.0, 0.0, 40.0, 40.0) },
+  ])
+
+  expect user.look(555, 20, 1s) == [:click("meant")]
+}
+
+test "the offset stays small" {
+  expect trained(140.0, 140.0, 0, 140).pointer.offset() == Point(40.0, -40.0)
+}
+
+test "a long row only teaches the offset across it" {
+  offset = trained(600.0, 40.0, 30, 30).pointer.offset()
+  expect offset.x == 0.0 and (offset.y + 10.0).abs() < 0.01
+}
+
+test "changing the offset doesn't count as looking away" {
+  var user = User([tile("a", 0, 0)], Settings { learning_rate: 1.0 })
+  expect user.look(10, 10, 1s) == [:click("a")] and user.pointer.confirm("a")
+  user.pointer.set_targets([tile("b", 20, 20)])
+  expect user.look(10, 10, 3s) == []
+}

@@ -9,15 +9,22 @@ pub data Latch { spot: Point? = none, target: Target? = none }
 
 pub fn Latch.is_closed(self) -> Bool { @spot is not none or @target is not none }
 
-// Takes note of a steady look at this point, with these candidates.
-pub fn Latch.follow_look(edit self, point: Point, watched: [Target], settings: Settings) {
-  if @spot is some(spot) and spot.distance_to(point) <= settings.look_radius { return }
+// Takes note of a steady look and its candidates. The spot is compared with the uncorrected gaze,
+// or a change of offset could pass for looking away.
+pub fn Latch.follow_look(
+  edit self,
+  gaze: Point,
+  cursor: Point,
+  watched: [Target],
+  settings: Settings,
+) {
+  if @spot is some(spot) and spot.distance_to(gaze) <= settings.look_radius { return }
   @spot = none
-  if @target is some(target) and has_left(target, point, watched, settings) { @target = none }
+  if @target is some(target) and has_left(target, cursor, watched, settings) { @target = none }
 }
 
-fn has_left(target: Target, point: Point, watched: [Target], settings: Settings) -> Bool {
-  if watched.is_empty() { return target.bounds.distance_to(point) > settings.reach }
+fn has_left(target: Target, cursor: Point, watched: [Target], settings: Settings) -> Bool {
+  if watched.is_empty() { return target.bounds.distance_to(cursor) > settings.reach }
 
   // To the user, a target that takes another's exact place is the same button.
   not watched.any(other => other.id == target.id or other.bounds == target.bounds)

@@ -1,6 +1,7 @@
 pub type Distance = F64 where it > 0.0 and it.is_finite()
 pub type Span = Duration where it >= 0s
 pub type Dwell = Duration where it > 0s
+pub type Fraction = F64 where 0.0 <= it <= 1.0
 
 // The defaults suit a consumer eye tracker on a desktop screen, with distances in pixels.
 pub data Settings {
@@ -23,4 +24,10 @@ pub data Settings {
   reach: Distance = 30.0,
   // A target has to be nearer than every other by at least this to be told apart from them.
   separation: Distance = 10.0,
+  // How much of the remaining aiming error one confirmed choice corrects. Zero turns learning off.
+  learning_rate: Fraction = 0.25,
+  // The correction never exceeds this on either axis.
+  largest_offset: Distance = 40.0,
+  // Along a side that's longer than this, a target says too little about where the user aimed.
+  largest_guide: Distance = 150.0,
 }

@@ -1,0 +1,40 @@
+// Learns how far the tracker's aim is off, from choices that turned out to be right.
+import ./geometry { Point }
+import ./targets { Target }
+import ./tuning { Settings }
+
+// A target that was chosen, and where the tracker placed that look, before any correction.
+type Choice { target: Target, gaze: Point }
+
+pub type Drift { pub readonly offset: Point = Point(0.0, 0.0), unconfirmed: Choice? = none }
+
+pub fn Drift.new() -> Drift { Drift {} }
+
+pub fn Drift.correct(self, gaze: Point) -> Point { Point(gaze.x + @offset.x, gaze.y + @offset.y) }
+
+pub fn Drift.note_choice(edit self, take target: Target, gaze: Point) {
+  @unconfirmed = Choice { target, gaze }
+}
+
+// Learns from the latest choice, if it was of this target and hasn't been confirmed already.
+pub fn Drift.confirm(edit self, id: Str, settings: Settings) -> Bool {
+  choice = @unconfirmed else return false
+  if choice.target.id != id { return false }
+
+  bounds = choice.target.bounds
+  center = bounds.center()
+  @offset = Point(
+    learned(@offset.x, center.x - choice.gaze.x, bounds.width(), settings),
+    learned(@offset.y, center.y - choice.gaze.y, bounds.height(), settings),
+  )
+
+  @unconfirmed = none
+  true
+}
+
+// Each axis learns by itself, so a wide row of a menu still says how far off the height is.
+fn learned(offset: F64, miss: F64, target_size: F64, settings: Settings) -> F64 {
+  if target_size > settings.largest_guide { return offset }
+  moved = offset + (miss - offset) * settings.learning_rate
+  moved.clamp(-settings.largest_offset, settings.largest_offset)
+}
