@@ -20,8 +20,8 @@ pub data Interval {
   is_interrupted: Bool,  // Tracking has been lost for longer than a blink.
 }
 
-// A run of samples that are close together.
-type Cluster { center: Point, samples: F64 = 1.0, tracked: Duration = 0s }
+// Samples that are close together. Its support is the time that the gaze has spent there.
+type Cluster { center: Point, samples: F64 = 1.0, support: Duration = 0s }
 
 pub type Gaze {
   pub readonly previous: Sample? = none,
@@ -84,30 +84,36 @@ fn Gaze.was_seen_within(self, span: Duration, now: Duration) -> Bool {
 fn Gaze.extend_look(edit self, point: Point, tracked: Span, settings: Settings) -> Bool {
   edit look = @look else return false
   if not look.absorb(point, tracked, settings) { return false }
-  @landing = none
-  @time_outside_look = 0s
+  @weaken_landing(tracked)
+  @time_outside_look = max(@time_outside_look - tracked, 0s)
   @motion = :steady
   true
 }
 
 fn Gaze.leave_look(edit self, point: Point, tracked: Span, settings: Settings) {
-  var landing = Cluster { center: point }
-  if edit @landing is some(earlier) and earlier.absorb(point, tracked, settings) {
-    landing = earlier
+  if @motion is not :steady { @time_outside_look += tracked }
+  if @time_outside_look >= settings.settle { @look = none }
+
+  if not (edit @landing is some(landing) and landing.absorb(point, tracked, settings)) {
+    @weaken_landing(tracked)
+    if @landing is none { @landing = Cluster { center: point } }
   }
 
-  if landing.tracked >= settings.settle {
-    @look = landing
-    @landing = none
+  if @landing is some(landing) and landing.support >= settings.settle {
+    @look = @landing.take()
     @time_outside_look = 0s
     @motion = :steady
-    return
+  } else {
+    @motion = if @look is none { :jumping } else { :wavering }
   }
+}
 
-  if @landing is not none { @time_outside_look += tracked }
-  @landing = landing
-  if @time_outside_look >= settings.settle { @look = none }
-  @motion = if @look is none { :jumping } else { :wavering }
+// A sample elsewhere only counts against the landing. If it ended it, a fast tracker would hardly
+// ever settle, since it has a stray sample in almost every tenth of a second.
+fn Gaze.weaken_landing(edit self, tracked: Span) {
+  edit landing = @landing else return
+  landing.support -= tracked
+  if landing.support <= 0s { @landing = none }
 }
 
 // Adds the point if it's close enough. The center starts as a plain mean, and later favors recent
@@ -115,7 +121,7 @@ fn Gaze.leave_look(edit self, point: Point, tracked: Span, settings: Settings) {
 fn Cluster.absorb(edit self, point: Point, tracked: Span, settings: Settings) -> Bool {
   if @center.distance_to(point) > settings.look_radius { return false }
   @samples += 1.0
-  @tracked += tracked
+  @support += tracked
   memory = settings.smoothing + tracked
   recent = if memory > 0s { tracked.float_seconds() / memory.float_seconds() } else { 1.0 }
   @center = @center.toward(point, max(1.0 / @samples, recent))
