@@ -84,6 +84,8 @@ pub type Pointer {
   drift: Drift = Drift(),
   drop_spot: Point? = none,  // Where the cursor was when the dwell to drop last started.
 }
+  claim @targets.count(target => target.role is :wake) <= 1
+  claim every pub method except [feed, rest, wake, cancel_drag] { @mode == old @mode }
 
 pub fn Pointer.new(settings: Settings = Settings {}) -> Pointer { Pointer { settings } }
 
@@ -103,6 +105,8 @@ fn role_of(id: Str, targets: [Target]) -> Role? {
 }
 
 fn check_layout(targets: [Target]) fails LayoutError {
+  claim if succeeds { targets.count(target => target.role is :wake) <= 1 }
+
   var ids = Set<Text>(), has_wake = false
   for target in targets {
     if ids.has(target.id) { fail :duplicate_id(target.id) }
@@ -121,6 +125,7 @@ fn check_layout(targets: [Target]) fails LayoutError {
 pub fn Pointer.feed(edit self, sample: Sample) -> Frame fails OutOfOrder {
   claim fails == (old @gaze.previous is some(previous) and sample.at < previous.at)
   claim if fails { identical(self, old self) }
+  claim if succeeds { is_allowed(old @mode, result.actions, @mode) }
 
   if @gaze.previous is some(previous) and sample.at < previous.at {
     fail OutOfOrder { at: sample.at, previous: previous.at }
@@ -151,6 +156,8 @@ pub fn Pointer.forget_offset(edit self) { @drift = Drift() }
 // Starts rest mode, as a rest target would. Like `wake` and `cancel_drag`, it returns the actions
 // to carry out.
 pub fn Pointer.rest(edit self) -> List<Action> {
+  claim is_allowed(old @mode, result, @mode)
+
   if @mode is :resting { return [] }
   var actions = @cancel_drag()
   @enter(:resting)
@@ -159,12 +166,16 @@ pub fn Pointer.rest(edit self) -> List<Action> {
 }
 
 pub fn Pointer.wake(edit self) -> List<Action> {
+  claim is_allowed(old @mode, result, @mode)
+
   if @mode is not :resting { return [] }
   @enter(:pointing)
   [:wake]
 }
 
 pub fn Pointer.cancel_drag(edit self) -> List<Action> {
+  claim is_allowed(old @mode, result, @mode)
+
   :dragging(item) = copy @mode else return []
   @enter(:pointing)
   [:cancel_drag(item)]
@@ -256,4 +267,27 @@ fn Pointer.ring(self, charge: Charge) -> Ring {
   full = needed(target, charge.purpose, @settings)
   progress = min(charge.attention, full).float_seconds() / full.float_seconds()
   Ring { target: target.id, purpose: charge.purpose, center: target.bounds.center(), progress }
+}
+
+// The claims above are written in terms of these definitions, which are never compiled.
+
+// All that one call may return in each mode, and the mode that it then has to leave.
+spec fn is_allowed(before: Mode, actions: [Action], after: Mode) -> Bool {
+  if actions.size == 0 { return after == before }
+  match before {
+    :resting => actions is [:wake] and after is :pointing
+    :pointing => match actions {
+      [:click(_)] | [:magnify(_)] => after is :pointing
+      [:pick_up(picked)] => after is :dragging(item) and item == picked
+      [:rest] => after is :resting
+      else => false
+    }
+    :dragging(item) => match actions {
+      [:magnify(_)] => after == before
+      [:drop(drop)] => drop.item == item and after is :pointing
+      [:cancel_drag(returned)] => returned == item and after is :pointing
+      [:cancel_drag(returned), :rest] => returned == item and after is :resting
+      else => false
+    }
+  }
 }
