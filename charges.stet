@@ -1,4 +1,5 @@
 // Keeps the attention that each target has gathered.
+import ./targets { Target }
 import ./tuning { Span }
 
 // Attention drains faster than it gathers, so glancing between two targets never chooses either.
@@ -15,20 +16,31 @@ pub type Charges { pub readonly entries: List<Charge> = [] }
 
 pub fn Charges.new() -> Charges { Charges {} }
 
-// Returns the attention that the target now has for that purpose.
-pub fn Charges.add(edit self, id: Str, purpose: Purpose, time: Span) -> Span {
+pub fn Charges.add(edit self, watched: [Target], purpose: Purpose, time: Span) {
+  claim @grew_by_at_most(old self, time)
+
   for edit charge in @entries {
-    if charge.id == id and charge.purpose == purpose {
+    if charge.purpose == purpose and watched.any(target => target.id == charge.id) {
       charge.attention += time
-      return charge.attention
     }
   }
 
-  @entries.push(Charge { id, purpose, attention: time })
-  time
+  for target in watched {
+    if not @has_reached(target.id, purpose, 0s) {
+      @entries.push(Charge { id: target.id, purpose, attention: time })
+    }
+  }
+}
+
+pub fn Charges.has_reached(self, id: Str, purpose: Purpose, level: Duration) -> Bool {
+  @entries.any(
+    charge => charge.id == id and charge.purpose == purpose and charge.attention >= level
+  )
 }
 
 pub fn Charges.drain(edit self, time: Span, is_spared: fn(Str) -> Bool) {
+  claim @grew_by_at_most(old self, 0s)
+
   for edit charge in @entries {
     if not is_spared(charge.id) {
       charge.attention = max(charge.attention - time * drain_rate, 0s)
@@ -39,5 +51,26 @@ pub fn Charges.drain(edit self, time: Span, is_spared: fn(Str) -> Bool) {
 }
 
 pub fn Charges.retain(edit self, keep: fn(Str) -> Bool) {
+  claim @grew_by_at_most(old self, 0s)
+
   @entries.retain(charge => keep(charge.id))
+}
+
+// Whether the target would have this much attention, if it were given that much more time.
+pub spec fn Charges.could_reach(
+  self,
+  id: Str,
+  purpose: Purpose,
+  level: Duration,
+  time: Duration,
+) -> Bool {
+  level <= time or any charge in @entries {
+    charge.id == id and charge.purpose == purpose and level <= charge.attention + time
+  }
+}
+
+pub spec fn Charges.grew_by_at_most(self, before: Charges, time: Duration) -> Bool {
+  every charge in @entries {
+    before.could_reach(charge.id, charge.purpose, charge.attention, time)
+  }
 }

@@ -86,6 +86,7 @@ pub type Pointer {
 }
   claim @targets.count(target => target.role is :wake) <= 1
   claim every pub method except [feed, rest, wake, cancel_drag] { @mode == old @mode }
+  claim every pub method except [feed] { @charges.grew_by_at_most(old @charges, 0s) }
 
 pub fn Pointer.new(settings: Settings = Settings {}) -> Pointer { Pointer { settings } }
 
@@ -126,6 +127,15 @@ pub fn Pointer.feed(edit self, sample: Sample) -> Frame fails OutOfOrder {
   claim fails == (old @gaze.previous is some(previous) and sample.at < previous.at)
   claim if fails { identical(self, old self) }
   claim if succeeds { is_allowed(old @mode, result.actions, @mode) }
+
+  // Only time in which the user was seen adds to a charge, and only a full charge acts.
+  spec seen = gaze.seen_between(old @gaze.previous, sample, old @settings)
+
+  claim if succeeds { identical(@gaze.previous, some(sample)) }
+  claim @charges.grew_by_at_most(old @charges, seen)
+  claim if succeeds and result.actions.size > 0 {
+    seen > 0s and (old self).is_earned(result.actions, seen) and @charges.entries.size == 0
+  }
 
   if @gaze.previous is some(previous) and sample.at < previous.at {
     fail OutOfOrder { at: sample.at, previous: previous.at }
@@ -189,6 +199,9 @@ pub fn Pointer.restart_tracking(edit self) {
 
 // Charges what a steady look is on, and acts once a charge is full.
 fn Pointer.watch(edit self, position: Point, interval: gaze.Interval) -> List<Action> {
+  claim @charges.grew_by_at_most(old @charges, interval.steady)
+  claim if result.size > 0 { (old self).is_earned(result, interval.steady) }
+
   cursor = @drift.correct(position)
   watched = aim.candidates(@targets, @mode, cursor, @settings)
   if @latch.is_closed() {
@@ -245,11 +258,10 @@ fn Pointer.enter(edit self, mode: Mode) {
 // Returns true if that fills any of their charges.
 fn Pointer.charge(edit self, watched: [Target], time: Span) -> Bool {
   purpose: Purpose = if watched.size == 1 { :activate } else { :magnify }
-  for target in watched {
-    if @charges.add(target.id, purpose, time) >= needed(target, purpose, @settings) { return true }
-  }
-
-  false
+  @charges.add(watched, purpose, time)
+  watched.any(
+    target => @charges.has_reached(target.id, purpose, needed(target, purpose, @settings))
+  )
 }
 
 fn needed(target: Target, purpose: Purpose, settings: Settings) -> Dwell {
@@ -289,5 +301,28 @@ spec fn is_allowed(before: Mode, actions: [Action], after: Mode) -> Bool {
       [:cancel_drag(returned), :rest] => returned == item and after is :resting
       else => false
     }
+  }
+}
+
+// Whether this much more time completes the dwell of a target that these actions are for.
+spec fn Pointer.is_earned(self, actions: [Action], time: Duration) -> Bool {
+  any target in @targets {
+    if actions is [:magnify(_)] {
+      @charges.could_reach(target.id, :magnify, @settings.dwell, time)
+    } else {
+      is_for(actions, target)
+        and @charges.could_reach(target.id, :activate, target.dwell_time(@settings), time)
+    }
+  }
+}
+
+spec fn is_for(actions: [Action], target: Target) -> Bool {
+  match actions {
+    [:click(id)] => target.id == id and target.role is :button
+    [:pick_up(id)] | [:cancel_drag(id)] => target.id == id and target.role is :draggable
+    [:drop(drop)] => target.id == drop.zone and target.role is :drop_zone
+    [:rest] | [:cancel_drag(_), :rest] => target.role is :rest
+    [:wake] => target.role is :wake
+    else => false
   }
 }
