@@ -38,3 +38,7 @@ fn learned(offset: F64, miss: F64, target_size: F64, settings: Settings) -> F64 
   moved = offset + (miss - offset) * settings.learning_rate
   moved.clamp(-settings.largest_offset, settings.largest_offset)
 }
+
+pub spec fn Drift.is_within(self, limit: F64) -> Bool {
+  not (@offset.x.abs() > limit or @offset.y.abs() > limit)
+}

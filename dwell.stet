@@ -87,6 +87,13 @@ pub type Pointer {
   claim @targets.count(target => target.role is :wake) <= 1
   claim every pub method except [feed, rest, wake, cancel_drag] { @mode == old @mode }
   claim every pub method except [feed] { @charges.grew_by_at_most(old @charges, 0s) }
+  claim every pub method except [feed] {
+    identical(@latch.spot, old @latch.spot) and @latch.target?.id == old @latch.target?.id
+  }
+  claim every pub method except [confirm, forget_offset] {
+    identical(@drift.offset, old @drift.offset)
+  }
+  claim @drift.is_within(@settings.largest_offset)
 
 pub fn Pointer.new(settings: Settings = Settings {}) -> Pointer { Pointer { settings } }
 
@@ -135,6 +142,27 @@ pub fn Pointer.feed(edit self, sample: Sample) -> Frame fails OutOfOrder {
   claim @charges.grew_by_at_most(old @charges, seen)
   claim if succeeds and result.actions.size > 0 {
     seen > 0s and (old self).is_earned(result.actions, seen) and @charges.entries.size == 0
+  }
+
+  // A look with one candidate can only activate it, and one with more can only magnify.
+  claim if succeeds and result.actions.size > 0 {
+    result.cursor is some(cursor)
+      and is_answer_to(aim.candidates(old @targets, old @mode, cursor, @settings), result.actions)
+  }
+
+  // Acting closes the latch, nothing acts while it's closed, and only looking away opens it.
+  claim if succeeds and result.actions.size > 0 {
+    not (old @latch).is_closed() and @has_latched(result.actions)
+  }
+
+  claim if old @latch.spot is some(spot) and not @looks_away_from(spot) {
+    identical(@latch, old @latch)
+  }
+
+  claim if succeeds and old @latch.target is some(spent) and @latch.target is none {
+    result.motion is :steady
+      and result.cursor is some(cursor)
+      and aim.candidates(@targets, @mode, cursor, @settings).all(other => other.id != spent.id)
   }
 
   if @gaze.previous is some(previous) and sample.at < previous.at {
@@ -325,4 +353,24 @@ spec fn is_for(actions: [Action], target: Target) -> Bool {
     [:wake] => target.role is :wake
     else => false
   }
+}
+
+spec fn is_answer_to(watched: [Target], actions: [Action]) -> Bool {
+  if watched is [only] {
+    is_for(actions, only)
+  } else {
+    watched.size > 1 and actions is [:magnify(_)]
+  }
+}
+
+spec fn Pointer.has_latched(self, actions: [Action]) -> Bool {
+  @latch.spot is not none
+    and identical(@latch.spot, @gaze.position())
+    and (actions is [:magnify(_)] or (@latch.target is some(target) and is_for(actions, target)))
+}
+
+spec fn Pointer.looks_away_from(self, spot: Point) -> Bool {
+  @gaze.motion is :steady
+    and @gaze.position() is some(position)
+    and not (spot.distance_to(position) <= @settings.look_radius)
 }
