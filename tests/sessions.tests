@@ -1,0 +1,173 @@
+// Runs generated sessions, and watches them from outside for what would harm a user.
+import dwell { Action, Point, Pointer, Rect, Role, Sample, Settings, Target }
+import random
+
+// A grid of few places makes targets touch and overlap, and looks land on them and between them.
+type Cell = Int where 0 <= it <= 4
+type Placement = (Cell, Cell, Role)
+type Tenths = Int where 1 <= it <= 20
+
+type Event =
+  | lose(Tenths)
+  | fall_silent(Tenths)
+  | lay_out(List<Placement>)
+  | confirm
+  | rest
+  | wake
+  | cancel_drag
+  | restart
+
+// Each look is followed by any number of other events.
+type Step = (Cell, Cell, Tenths, List<Event>)
+
+fn layout(placements: [Placement]) -> List<Target> {
+  var targets = List<Target>()
+  for (column, row, role) in placements {
+    if role is :wake and targets.any(target => target.role is :wake) { continue }
+    bounds = Rect(F64(column) * 60.0 - 60.0, F64(row) * 60.0 - 60.0, 120.0, 120.0)
+    targets.push(Target { id: "{targets.size}", bounds, role })
+  }
+
+  targets
+}
+
+const first_layout: List<Placement> = [
+  (0, 0, :button),
+  (2, 0, :button),
+  (4, 0, :rest),
+  (0, 2, :draggable),
+  (2, 2, :draggable),
+  (4, 2, :drop_zone),
+  (0, 4, :wake),
+  (2, 4, :drop_zone),
+]
+
+// It works out what it knows from the samples and the actions alone.
+type Session {
+  pointer: Pointer,
+  rng: random.Rng,
+  now: Duration = 0s,
+  was_seen: Bool = false,
+  seen_since_action: Duration = 0s,
+  is_resting: Bool = false,
+  carried: Text? = none,
+  latest_click: Text = "",
+  activations: Int = 0,
+}
+
+fn Session.new(seed: Int) -> Session {
+  var pointer = Pointer()
+  pointer.set_targets(layout(first_layout))
+  Session { pointer, rng: random.new(seed) }
+}
+
+// No two samples of one look are as much as the look radius apart.
+fn Session.look(edit self, column: Cell, row: Cell, tenths: Tenths) {
+  for _ in 0..tenths * 5 {
+    x = F64(column) * 60.0 + (@rng.float() - 0.5) * 28.0
+    y = F64(row) * 60.0 + (@rng.float() - 0.5) * 28.0
+    @report(Point(x, y))
+  }
+}
+
+fn Session.report(edit self, position: Point?) {
+  @now += 20ms
+  if @was_seen and position is not none { @seen_since_action += 20ms }
+  @was_seen = position is not none
+
+  frame = @pointer.feed(Sample { at: @now, position })
+  expect frame.rings.all(ring => 0.0 < ring.progress < 1.0)
+  if frame.actions.is_empty() { return }
+
+  expect @was_seen and @seen_since_action >= (if @is_resting { 1500ms } else { 600ms })
+  @seen_since_action = 0s
+  @activations += 1
+  @carry_out(frame.actions)
+}
+
+fn Session.carry_out(edit self, actions: [Action]) {
+  for action in actions {
+    expect @is_resting == (action is :wake)
+    match action {
+      :click(id) => {
+        expect @carried is none
+        @latest_click = id
+      }
+      :pick_up(id) => expect replace(edit @carried, some(id)) is none
+      :drop(drop) => expect @carried.take() == drop.item
+      :cancel_drag(id) => expect @carried.take() == id
+      :magnify(request) => expect request.between.size >= 2
+      :rest => {
+        expect @carried is none
+        @is_resting = true
+      }
+      :wake => @is_resting = false
+    }
+  }
+}
+
+fn Session.undergo(edit self, event: Event) {
+  match event {
+    :lose(tenths) => for _ in 0..tenths * 5 { @report(none) }
+    :fall_silent(tenths) => {
+      @now += tenths * 100ms
+      @was_seen = false
+    }
+    :lay_out(placements) => @pointer.set_targets(layout(placements))
+    :confirm => _ = @pointer.confirm(@latest_click)
+    :rest => @carry_out(@pointer.rest())
+    :wake => @carry_out(@pointer.wake())
+    :cancel_drag => @carry_out(@pointer.cancel_drag())
+    :restart => {
+      @pointer.restart_tracking()
+      @now = 0s
+      @was_seen = false
+    }
+  }
+
+  expect @pointer.offset().x.abs() <= 40.0 and @pointer.offset().y.abs() <= 40.0
+}
+
+test "every action is earned, and fits what came before it" (seed: u32, steps: List<Step>) {
+  var session = Session(seed)
+  for (column, row, tenths, events) in steps {
+    session.look(column, row, tenths)
+    for event in events { session.undergo(event) }
+  }
+}
+
+test "a gaze that stays in one place acts at most once, whatever else happens" (
+  seed: u32,
+  column: Cell,
+  row: Cell,
+  events: List<Event>,
+) {
+  var session = Session(seed)
+  for event in events {
+    session.look(column, row, 20)
+    session.undergo(event)
+  }
+
+  expect session.activations <= 1
+}
+
+test "any numbers from a tracker leave the cursor and the offset finite" (
+  settings: Settings,
+  bounds: List<Rect>,
+  reports: List<(Duration, Point?)>,
+) {
+  // The times are short enough that three samples can click.
+  var pointer = Pointer(Settings { ..settings, dwell: 1ms, settle: 0s, longest_gap: 1s }), now = -1h
+  usable = bounds.filter(rect => rect.has_area())
+  pointer.set_targets(List.filled_by(usable.size, at => Target { id: "{at}", bounds: usable[at] }))
+  for (start, position) in reports {
+    for _ in 0..3 {
+      now = max(now, start) + 1ms
+      frame = pointer.feed(Sample { at: now, position })
+      if frame.cursor is some(cursor) { expect cursor.is_finite() }
+      if frame.actions is [:click(id)] {
+        expect pointer.confirm(id) and pointer.offset().is_finite()
+      }
+    }
+  }
+}
