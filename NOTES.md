@@ -15,3 +15,19 @@
 5. A blink doesn't cost me my progress, and a steady look does click.
 6. Whatever I pick up is dropped or put back exactly once.
 7. The aiming correction stays small, and only my confirmed choices teach it.
+
+## Other rules that a user would notice
+- A ring starts once a look has settled, so a click takes `settle` plus `dwell`.
+- A position that isn't finite is lost tracking, and so is a silence longer than `longest_gap`.
+- A loss that's longer than `longest_blink` clears all progress and hides the cursor. It doesn't end
+  a drag or rest mode.
+- A target that isn't watched loses attention twice as fast as it gained it.
+- Time spent between neighbors counts toward magnifying them, and never toward activating one.
+- Nothing that appears under a look that has acted can fire until the gaze moves. A target with the
+  same id or the same bounds as the one that fired needs a look away from it altogether.
+- A target that isn't live in the current mode neither rivals nor covers one that is.
+- The dwell to drop has to be spent in one spot, so searching a large zone doesn't drop.
+- A drag goes on if its item leaves the layout.
+- A target keeps its progress through a new layout if its id and role stay the same.
+- Only the latest choice can be confirmed, and only once. Along a side that's longer than
+  `largest_guide`, it teaches nothing.

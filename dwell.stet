@@ -1,4 +1,4 @@
-// Turns a jittery gaze or head pointer into deliberate clicks.
+// Turns a jittery gaze or head pointer into deliberate clicks and drags.
 //
 // Give a Pointer the targets on the screen, and feed it each sample from the tracker. It returns a
 // Frame with what to draw and what to do. It reads no clock, so the same samples always give the
