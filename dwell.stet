@@ -152,14 +152,16 @@ pub fn Pointer.feed(edit self, sample: Sample) -> Frame fails OutOfOrder {
 
   // Acting closes the latch, nothing acts while it's closed, and only looking away opens it.
   claim if succeeds and result.actions.size > 0 {
-    not (old @latch).is_closed() and @has_latched(result.actions)
+    old @latch.spot is none and old @latch.target is none and @has_latched(result.actions)
   }
 
   claim if old @latch.spot is some(spot) and not @looks_away_from(spot) {
     identical(@latch, old @latch)
   }
 
-  claim if succeeds and old @latch.target is some(spent) and @latch.target is none {
+  claim if succeeds
+      and old @latch.target is some(spent)
+      and not identical(@latch.target, some(spent)) {
     result.motion is :steady
       and result.cursor is some(cursor)
       and aim.candidates(@targets, @mode, cursor, @settings).all(other => other.id != spent.id)
@@ -194,7 +196,7 @@ pub fn Pointer.forget_offset(edit self) { @drift = Drift() }
 // Starts rest mode, as a rest target would. Like `wake` and `cancel_drag`, it returns the actions
 // to carry out.
 pub fn Pointer.rest(edit self) -> List<Action> {
-  claim is_allowed(old @mode, result, @mode)
+  claim is_allowed(old @mode, result, @mode) and @mode is :resting
 
   if @mode is :resting { return [] }
   var actions = @cancel_drag()
@@ -204,7 +206,7 @@ pub fn Pointer.rest(edit self) -> List<Action> {
 }
 
 pub fn Pointer.wake(edit self) -> List<Action> {
-  claim is_allowed(old @mode, result, @mode)
+  claim is_allowed(old @mode, result, @mode) and @mode is not :resting
 
   if @mode is not :resting { return [] }
   @enter(:pointing)
@@ -212,7 +214,7 @@ pub fn Pointer.wake(edit self) -> List<Action> {
 }
 
 pub fn Pointer.cancel_drag(edit self) -> List<Action> {
-  claim is_allowed(old @mode, result, @mode)
+  claim is_allowed(old @mode, result, @mode) and @mode is not :dragging(_)
 
   :dragging(item) = copy @mode else return []
   @enter(:pointing)

@@ -32,5 +32,9 @@ pub fn Target.is_live(self, mode: Mode) -> Bool {
 }
 
 pub fn Target.dwell_time(self, settings: Settings) -> Dwell {
+  claim if @dwell is some(own) { result == own }
+  claim if @dwell is none and @role is :wake { result == settings.wake_dwell }
+  claim if @dwell is none and @role is not :wake { result == settings.dwell }
+
   @dwell else (if @role is :wake { settings.wake_dwell } else { settings.dwell })
 }
