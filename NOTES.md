@@ -4,6 +4,9 @@
 - **When does a continuous look end?** Only when the user is seen to look steadily somewhere else.
   Losing tracking, for however long, doesn't end it, so a flaky tracker can't cause a double click.
   The cost is that closing the eyes isn't a way to click the same target again.
+- **How far is somewhere else?** A stare wanders, so the same place only acts again after a look
+  more than 80 pixels away (`look_radius` plus `wander`), a whole dwell away, or another action. The
+  cost is that a short glance at the next key of 60 pixels isn't a way to type a double letter.
 - **Who confirms a choice?** The caller does, since only it knows whether a click was kept or
   undone. Learning from every click would reinforce the wrong ones.
 
@@ -25,6 +28,8 @@
 - Time spent between neighbors counts toward magnifying them, and never toward activating one.
 - Nothing that appears under a look that has acted can fire until the gaze moves. A target with the
   same id or the same bounds as the one that fired needs a look away from it altogether.
+- The next target starts to charge as soon as the gaze is off the one that fired. If the gaze slips
+  back, the look is spent again.
 - A target that isn't live in the current mode neither rivals nor covers one that is.
 - The dwell to drop has to be spent in one spot, so searching a large zone doesn't drop.
 - A drag goes on if its item leaves the layout.

@@ -11,7 +11,7 @@ import ./charges { Charge, Charges }
 import ./drift { Drift }
 import ./gaze { Gaze }
 import ./geometry
-import ./latch { Latch }
+import ./latch { Anchor, Latch }
 import ./magnifier
 import ./targets
 import ./tuning
@@ -87,9 +87,7 @@ pub type Pointer {
   claim @targets.count(target => target.role is :wake) <= 1
   claim every pub method except [feed, rest, wake, cancel_drag] { @mode == old @mode }
   claim every pub method except [feed] { @charges.grew_by_at_most(old @charges, 0s) }
-  claim every pub method except [feed] {
-    identical(@latch.spot, old @latch.spot) and @latch.target?.id == old @latch.target?.id
-  }
+  claim every pub method except [feed] { @latch.is_same_look_as(old @latch) }
   claim every pub method except [confirm, forget_offset] {
     identical(@drift.offset, old @drift.offset)
   }
@@ -150,21 +148,20 @@ pub fn Pointer.feed(edit self, sample: Sample) -> Frame fails OutOfOrder {
       and is_answer_to(aim.candidates(old @targets, old @mode, cursor, @settings), result.actions)
   }
 
-  // Acting closes the latch, nothing acts while it's closed, and only looking away opens it.
+  // Acting closes the latch, nothing acts while it's closed, and only a steady look changes it.
+  claim if succeeds { result.is_spent == @latch.is_closed }
   claim if succeeds and result.actions.size > 0 {
-    old @latch.spot is none and old @latch.target is none and @has_latched(result.actions)
+    not old @latch.is_closed and @has_latched(result.actions)
   }
 
-  claim if old @latch.spot is some(spot) and not @looks_away_from(spot) {
-    identical(@latch, old @latch)
-  }
+  claim if @gaze.motion is not :steady { identical(@latch, old @latch) }
 
-  claim if succeeds
-      and old @latch.target is some(spent)
-      and not identical(@latch.target, some(spent)) {
-    result.motion is :steady
+  // A look at the spot or the target that acted does nothing, for as long as they're remembered.
+  // Short of a new action, they're only forgotten once the gaze has clearly left them.
+  claim if succeeds and result.motion is :steady {
+    @gaze.position() is some(position)
       and result.cursor is some(cursor)
-      and aim.candidates(@targets, @mode, cursor, @settings).all(other => other.id != spent.id)
+      and (old self).respects_latch(position, cursor, seen, result.actions, @latch)
   }
 
   if @gaze.previous is some(previous) and sample.at < previous.at {
@@ -180,7 +177,7 @@ pub fn Pointer.feed(edit self, sample: Sample) -> Frame fails OutOfOrder {
   if @gaze.motion is :steady and position is some(point) { actions = @watch(point, interval) }
   cursor = position.map(point => @drift.correct(point))
   rings = @charges.entries.map(charge => @ring(charge))
-  Frame { cursor, motion: @gaze.motion, is_spent: @latch.is_closed(), rings, actions }
+  Frame { cursor, motion: @gaze.motion, is_spent: @latch.is_closed, rings, actions }
 }
 
 // Says that the latest choice, of this target, was what the user meant, so that the offset can
@@ -234,23 +231,22 @@ fn Pointer.watch(edit self, position: Point, interval: gaze.Interval) -> List<Ac
 
   cursor = @drift.correct(position)
   watched = aim.candidates(@targets, @mode, cursor, @settings)
-  if @latch.is_closed() {
-    @latch.follow_look(position, cursor, watched, @settings)
-    return []
-  }
+  @charges.drain(interval.tracked, id => watched.any(target => target.id == id))
+  was_closed = @latch.is_closed
+  @latch.follow_look(position, cursor, watched, interval.steady, @settings)
+  if was_closed or @latch.is_closed { return [] }
 
   if @mode is :dragging(_) { @restart_drop_if_moved(cursor) }
-  @charges.drain(interval.tracked, id => watched.any(target => target.id == id))
   if interval.steady == 0s or not @charge(watched, interval.steady) { return [] }
 
   @charges = Charges()
   if watched is [target] {
-    @latch = Latch { spot: position, target }
+    @latch = Latch.closed_at(position, target)
     @drift.note_choice(target, position)
     return @activate(target, cursor)
   }
 
-  @latch = Latch { spot: position }
+  @latch = Latch.closed_at(position, none)
   [:magnify(magnifier.request(watched, cursor, @settings))]
 }
 
@@ -366,13 +362,27 @@ spec fn is_answer_to(watched: [Target], actions: [Action]) -> Bool {
 }
 
 spec fn Pointer.has_latched(self, actions: [Action]) -> Bool {
-  @latch.spot is not none
-    and identical(@latch.spot, @gaze.position())
-    and (actions is [:magnify(_)] or (@latch.target is some(target) and is_for(actions, target)))
+  @latch.is_closed
+    and @gaze.position() is some(position)
+    and identical(@latch.spot, some(Anchor { point: position }))
+    and (actions is [:magnify(_)]
+      or (@latch.spent is some(spent)
+        and is_for(actions, spent.target)
+        and identical(spent.anchor, Anchor { point: position })))
 }
 
-spec fn Pointer.looks_away_from(self, spot: Point) -> Bool {
-  @gaze.motion is :steady
-    and @gaze.position() is some(position)
-    and not (spot.distance_to(position) <= @settings.look_radius)
+spec fn Pointer.respects_latch(
+  self,
+  position: Point,
+  cursor: Point,
+  time: Duration,
+  actions: [Action],
+  after: Latch,
+) -> Bool {
+  watched = aim.candidates(@targets, @mode, cursor, @settings)
+  if @latch.covers(position, watched, @settings) and not (actions.size == 0 and after.is_closed) {
+    return false
+  }
+
+  actions.size > 0 or after.remembers(@latch, position, watched, time, @settings)
 }

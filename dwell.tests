@@ -152,6 +152,65 @@ test "a head that turns slowly to the next target clicks that one too" {
   expect actions + user.look(150, 50, 1s) == [:click("a"), :click("b")]
 }
 
+fn key(id: Str, x: Int, side: Int) -> Target {
+  Target { id, bounds: Rect(F64(x), 0.0, F64(side), F64(side)) }
+}
+
+// Clicks at (30, 30), glances this far to the right, and comes back. A glance settles in 110 ms.
+fn clicks_again_after(distance: Int, glance: Duration) -> Bool {
+  var user = User([key("a", 15, 30)])
+  expect user.look(30, 30, 1s) == [:click("a")]
+  expect user.look(30 + distance, 30, glance) == []
+  user.look(30, 30, 3s) == [:click("a")]
+}
+
+test clicks_again_after {
+  45, 5s    => false
+  46, 700ms => false
+  46, 710ms => true
+  80, 700ms => false
+  80, 710ms => true
+  81, 100ms => false
+  81, 110ms => true
+}
+
+test "a stare that slips onto the next key and back, however often, doesn't click again" {
+  var user = User([key("a", 0, 60), key("b", 60, 60)])
+  expect user.look(30, 30, 1s) == [:click("a")]
+  for _ in 0..10 {
+    expect user.look(75, 30, 410ms) == [] and user.rings() == "b 50"
+    expect user.frame?.is_spent == false
+    expect user.look(30, 30, 1s) == [] and user.rings() == "" and user.frame?.is_spent == true
+  }
+}
+
+test "moving on to the next key takes no longer than a first look, and frees the first key" {
+  var user = User([key("a", 0, 60), key("b", 60, 60)])
+  expect user.look(30, 30, 710ms) == [:click("a")]
+  expect user.look(90, 30, 710ms) == [:click("b")]
+  expect user.look(30, 30, 710ms) == [:click("a")]
+}
+
+test "slipping off a large target, far from where it was clicked, doesn't click it again" {
+  var user = User([key("page", 0, 600), key("b", 600, 100)])
+  expect user.look(50, 50, 1s) == [:click("page")]
+  for _ in 0..10 {
+    expect user.look(570, 50, 1s) + user.look(630, 50, 400ms) == []
+  }
+
+  expect user.look(570, 50, 1s) + user.look(660, 50, 200ms) == []
+  expect user.look(570, 50, 1s) == [:click("page")]
+}
+
+test "a stare that slips away and back doesn't click what appeared under it" {
+  var user = User([tile("next", 0, 0)])
+  expect user.look(20, 20, 1s) == [:click("next")]
+  user.pointer.set_targets([key("erase", 0, 50)])
+  for _ in 0..10 {
+    expect user.look(20, 90, 400ms) + user.look(20, 20, 1s) == []
+  }
+}
+
 fn two_neighbors() -> User {
   User([tile("a", 0, 0), tile("b", 100, 0), tile("far", 900, 0)])
 }

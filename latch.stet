@@ -1,37 +1,139 @@
 // Remembers a look that has acted, so that it can't act again until the user has looked away.
+//
+// A stare wanders, and now and then it slips off what it's on. So the latch opens as soon as the
+// gaze is off, which lets the next target start to charge, but closes again if the gaze comes back
+// before it has clearly left.
 import ./geometry { Point }
 import ./targets { Target }
-import ./tuning { Settings }
+import ./tuning { Settings, Span }
+
+// A place that the gaze has to leave, and the steady time that it has spent off it since it was
+// last there. It's an uncorrected position, or a change of offset could pass for looking away.
+pub data Anchor { point: Point, time_away: Span = 0s }
+
+// The target that fired. Its anchor is the last place where the gaze was on it.
+pub data Spent { target: Target, anchor: Anchor }
 
 // The spot protects whatever appears under a still gaze, and the target protects a large one that
-// the gaze wanders over. Each is forgotten once the user has left it, the spot first.
-pub data Latch { spot: Point? = none, target: Target? = none }
+// the gaze wanders over. Each is forgotten once the user has clearly left it.
+pub data Latch { spot: Anchor? = none, spent: Spent? = none, is_closed: Bool = false }
 
-pub fn Latch.is_closed(self) -> Bool { @spot is not none or @target is not none }
+// A look that asked for magnification has no target.
+pub fn Latch.closed_at(gaze: Point, target: Target?) -> Latch {
+  anchor = Anchor { point: gaze }
+  Latch {
+    spot: anchor,
+    spent: target.map(fired => Spent { target: fired, anchor }),
+    is_closed: true,
+  }
+}
 
-// Takes note of a steady look and its candidates. The spot is compared with the uncorrected gaze,
-// or a change of offset could pass for looking away.
+// Takes note of this much more of a steady look, and of its candidates.
 pub fn Latch.follow_look(
   edit self,
   gaze: Point,
   cursor: Point,
   watched: [Target],
+  time: Span,
   settings: Settings,
 ) {
-  if @spot is some(spot) and spot.distance_to(gaze) <= settings.look_radius { return }
-  @spot = none
-  if @target is some(target) and has_left(target, cursor, watched, settings) { @target = none }
+  @is_closed = false
+  if edit @spot is some(spot) {
+    if spot.point.distance_to(gaze) <= settings.look_radius {
+      spot.time_away = 0s
+      @is_closed = true
+    } else if spot.leave(gaze, time, settings) {
+      @spot = none
+    }
+  }
+
+  if edit @spent is some(spent) {
+    if @is_closed or is_on(spent.target, cursor, watched, settings) {
+      spent.anchor = Anchor { point: gaze }
+      @is_closed = true
+    } else if spent.anchor.leave(gaze, time, settings) {
+      @spent = none
+    }
+  }
 }
 
-fn has_left(target: Target, cursor: Point, watched: [Target], settings: Settings) -> Bool {
-  if watched.is_empty() { return target.bounds.distance_to(cursor) > settings.reach }
+// Returns true once the gaze is too far away, or has been away too long, to be just wandering.
+fn Anchor.leave(edit self, gaze: Point, time: Span, settings: Settings) -> Bool {
+  @time_away += time
+  @time_away >= settings.dwell or @point.distance_to(gaze) > settings.look_radius + settings.wander
+}
+
+fn is_on(target: Target, cursor: Point, watched: [Target], settings: Settings) -> Bool {
+  if watched.is_empty() { return target.bounds.distance_to(cursor) <= settings.reach }
 
   // To the user, a target that takes another's exact place is the same button.
-  not watched.any(other => other.id == target.id or other.bounds == target.bounds)
+  watched.any(other => other.id == target.id or other.bounds == target.bounds)
 }
 
 // Keeps up with a target that moves. One that's gone is remembered where it last was.
 pub fn Latch.follow_layout(edit self, layout: [Target]) {
-  id = @target?.id else return
-  if layout.first_where(target => target.id == id) is some(moved) { @target = moved }
+  edit spent = @spent else return
+  if layout.first_where(target => target.id == spent.target.id) is some(moved) {
+    spent.target = moved
+  }
+}
+
+// The claims in dwell.stet are written in terms of these definitions, which are never compiled.
+
+// Whether a steady look here, with these candidates, is on the spot or the target that acted.
+pub spec fn Latch.covers(self, gaze: Point, watched: [Target], settings: Settings) -> Bool {
+  (@spot is some(spot) and spot.point.distance_to(gaze) <= settings.look_radius)
+    or (@spent is some(spent) and any target in watched { target.id == spent.target.id })
+}
+
+// Whether it still has all that it should, after this much more of a steady look here.
+pub spec fn Latch.remembers(
+  self,
+  before: Latch,
+  gaze: Point,
+  watched: [Target],
+  time: Duration,
+  settings: Settings,
+) -> Bool {
+  keeps_spot = match (before.spot, @spot) {
+    (none, after) => after is none
+    (some(spot), none) => spot.is_left(gaze, time, settings)
+      and not (spot.point.distance_to(gaze) <= settings.look_radius)
+    (some(spot), some(after)) => if spot.point.distance_to(gaze) <= settings.look_radius {
+      identical(after, Anchor { point: spot.point })
+    } else {
+      after.ages(spot, time)
+    }
+  }
+
+  keeps_target = match (before.spent, @spent) {
+    (none, after) => after is none
+    (some(spent), none) =>
+      spent.anchor.is_left(gaze, time, settings) and not before.covers(gaze, watched, settings)
+    (some(spent), some(after)) => identical(after.target, spent.target)
+      and if @is_closed {
+        identical(after.anchor, Anchor { point: gaze })
+      } else {
+        after.anchor.ages(spent.anchor, time)
+      }
+  }
+
+  keeps_spot and keeps_target
+}
+
+spec fn Anchor.is_left(self, gaze: Point, time: Duration, settings: Settings) -> Bool {
+  @time_away + time >= settings.dwell
+    or @point.distance_to(gaze) > settings.look_radius + settings.wander
+}
+
+spec fn Anchor.ages(self, before: Anchor, time: Duration) -> Bool {
+  identical(@point, before.point) and @time_away <= before.time_away + time
+}
+
+// Whether it differs only in where its target is, and what that's like.
+pub spec fn Latch.is_same_look_as(self, other: Latch) -> Bool {
+  @is_closed == other.is_closed
+    and identical(@spot, other.spot)
+    and identical(@spent?.anchor, other.spent?.anchor)
+    and @spent?.target.id == other.spent?.target.id
 }

@@ -12,6 +12,9 @@ pub data Settings {
   // How far a sample may be from the center of a look and still belong to it. Make it about three
   // times the tracker's jitter.
   look_radius: Distance = 40.0,
+  // How much farther than `look_radius` a stare may stray after it has acted, and still come back
+  // as the same look. A gaze that goes beyond that, or stays away for a dwell, can act there again.
+  wander: Distance = 40.0,
   // How long samples have to stay together to make a steady look.
   settle: Span = 100ms,
   // Roughly how much of a look's past the cursor averages. More is calmer, and slower to follow.

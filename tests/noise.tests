@@ -1,4 +1,5 @@
 // Types on a keyboard through a tracker with jitter and wild samples, at slow and fast rates.
+// Its noise is independent from sample to sample. wander.tests has the slow kind.
 import dwell { Action, Point, Pointer, Rect, Sample, Target }
 import random
 
