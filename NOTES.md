@@ -7,6 +7,9 @@
 - **How far is somewhere else?** A stare wanders, so the same place only acts again after a look
   more than 80 pixels away (`look_radius` plus `wander`), a whole dwell away, or another action. The
   cost is that a short glance at the next key of 60 pixels isn't a way to type a double letter.
+- **Should a small neighbor be clickable straight after a click?** It isn't, if the look at it is
+  within `look_radius` of that click. A stare wanders that far, so allowing it would click neighbors
+  that nobody chose. Rule 1 wins over rule 5 there, and the user has to glance away first.
 - **Who confirms a choice?** The caller does, since only it knows whether a click was kept or
   undone. Learning from every click would reinforce the wrong ones.
 

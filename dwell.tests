@@ -211,6 +211,37 @@ test "a stare that slips away and back doesn't click what appeared under it" {
   }
 }
 
+// Clicks one of two touching buttons, and then stares at the center of the other.
+fn clicks_the_next_button(side: Int, look_radius: Distance) -> Bool {
+  var user = User([key("a", 0, side), key("b", side, side)], Settings { look_radius })
+  expect user.look(side / 2, side / 2, 1s) == [:click("a")]
+  actions = user.look(side + side / 2, side / 2, 5s)
+  expect user.frame?.is_spent == true and (actions == [] or actions == [:click("b")])
+  actions != []
+}
+
+// A move of no more than the look radius can't be told from a stare that wanders.
+test clicks_the_next_button {
+  30, 40.0 => false
+  40, 40.0 => false
+  42, 40.0 => true
+  30, 25.0 => true
+}
+
+test "a button that's too near the last click can be clicked after a glance away" {
+  var user = User([key("a", 0, 30), key("b", 30, 30)])
+  expect user.look(15, 15, 1s) + user.look(45, 15, 5s) == [:click("a")]
+  expect user.rings() == ""
+  expect user.look(15, 100, 110ms) + user.look(45, 15, 710ms) == [:click("b")]
+}
+
+test "a look between the target that fired and its neighbor does nothing until the user has left" {
+  var user = User([tile("a", 0, 0), tile("b", 100, 0)])
+  expect user.look(10, 50, 1s) + user.look(100, 50, 5s) == [:click("a")]
+  expect user.frame?.is_spent == true
+  expect user.look(100, 200, 110ms) + user.look(100, 50, 710ms) is [:magnify(_)]
+}
+
 fn two_neighbors() -> User {
   User([tile("a", 0, 0), tile("b", 100, 0), tile("far", 900, 0)])
 }
