@@ -148,6 +148,11 @@ pub fn Pointer.feed(edit self, sample: Sample) -> Frame fails OutOfOrder {
       and is_answer_to(aim.candidates(old @targets, old @mode, cursor, @settings), result.actions)
   }
 
+  claim if succeeds and result.actions is [:magnify(request)] {
+    result.cursor is some(cursor)
+      and request.is_about(aim.candidates(@targets, @mode, cursor, @settings), cursor, @settings)
+  }
+
   // Acting closes the latch, nothing acts while it's closed, and only a steady look changes it.
   claim if succeeds { result.is_spent == @latch.is_closed }
   claim if succeeds and result.actions.size > 0 {

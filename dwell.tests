@@ -268,6 +268,35 @@ test "the magnified layout lets the user choose" {
   expect user.look(360, 240, 1s) == [:click("b")]
 }
 
+test "a look at a corner names all four neighbors" {
+  var user = User([tile("a", 0, 0), tile("b", 100, 0), tile("c", 0, 100), tile("d", 100, 100)])
+  expect user.look(100, 100, 410ms) == [] and user.rings() == "a 50?, b 50?, c 50?, d 50?"
+  expect user.look(100, 100, 1s) is [:magnify(request)] and request.between == ["a", "b", "c", "d"]
+}
+
+test "the magnified area is around the cursor, after its correction" {
+  var user = User([tile("a", 0, 0), tile("b", 100, 0)], Settings { learning_rate: 1.0 })
+  expect user.look(20, 70, 1s) == [:click("a")] and user.pointer.confirm("a")
+  area = Rect(20.0, -30.0, 160.0, 160.0)
+  expect user.look(500, 500, 200ms) == []
+  expect user.look(70, 70, 1s) == [:magnify(Magnification { between: ["a", "b"], area })]
+}
+
+test "a target's own dwell neither delays nor hastens magnification" {
+  dwell: Dwell = each(100ms, 2s)
+  var user = User([Target { ..tile("a", 0, 0), dwell }, Target { ..tile("b", 100, 0), dwell }])
+  expect user.look(100, 50, 410ms) == [] and user.rings() == "a 50?, b 50?"
+  expect user.look(100, 50, 290ms) == []
+  expect user.look(100, 50, 10ms) is [:magnify(_)]
+}
+
+test "a magnified target keeps its role and its own dwell" {
+  request = Magnification { between: ["a", "b"], area: Rect(20.0, -30.0, 160.0, 160.0) }
+  target = Target { ..tile("a", 0, 0), role: each(Role.all), dwell: 2s }
+  expect request.layout([target], Rect(100.0, 200.0, 480.0, 320.0))
+    == [Target { ..target, bounds: Rect(100.0, 260.0, 240.0, 200.0) }]
+}
+
 test "time between two neighbors doesn't count toward clicking either" {
   var user = two_neighbors()
   expect user.look(100, 50, 600ms) + user.look(40, 50, 700ms) == []
@@ -419,6 +448,19 @@ test "the caller can cancel a drag, even if the item has left the layout" {
   user.pointer.set_targets([])
   expect user.pointer.wake() == []
   expect user.pointer.cancel_drag() == [:cancel_drag("card")] and user.pointer.cancel_drag() == []
+}
+
+test "an item is dropped on one of two zones through the magnifier" {
+  var user = carrying_the_card()
+  zones =
+    [tile("left", 300, 0), tile("right", 400, 0)].map(zone => Target { ..zone, role: :drop_zone })
+  user.pointer.set_targets(zones)
+  [:magnify(request)] = user.look(400, 50, 1s) else panic("it should ask")
+  view = Rect(0.0, 200.0, 480.0, 480.0)
+  user.pointer.set_targets(request.layout(zones, view))
+  [:drop(drop)] = user.look(360, 440, 1s) else panic("it should drop")
+  expect drop.item == "card" and drop.zone == "right"
+  expect request.on_screen(drop.at, view) == Point(440.0, 50.0)
 }
 
 test "a drop in a magnified view maps back to the screen" {

@@ -18,6 +18,17 @@ internal fn request(neighbors: [Target], cursor: Point, settings: Settings) -> M
 pub fn Magnification.layout(self, targets: [Target], view: Rect) -> List<Target> {
   require view.has_area()
 
+  // A target only changes its bounds, and each one that shows in the view is there.
+  claim every shown in result {
+    shown.bounds.has_area() and any target in targets { is_same_but_for_bounds(shown, target) }
+  }
+
+  claim every target in targets {
+    if @stretch(target.bounds.clipped_to(@area), view).has_area() {
+      any shown in result { is_same_but_for_bounds(shown, target) }
+    }
+  }
+
   targets.filter_map(target => {
     bounds = @stretch(target.bounds.clipped_to(@area), view)
     if bounds.has_area() { some(Target { ..target, bounds }) } else { none }
@@ -43,4 +54,22 @@ fn Magnification.stretch(self, part: Rect, view: Rect) -> Rect {
     right: view.left + (part.right - @area.left) * across,
     bottom: view.top + (part.bottom - @area.top) * down,
   }
+}
+
+spec fn is_same_but_for_bounds(shown: Target, target: Target) -> Bool {
+  identical(shown, Target { ..target, bounds: shown.bounds })
+}
+
+// Whether it names exactly these targets, and its area is the square around this cursor.
+pub spec fn Magnification.is_about(
+  self,
+  watched: [Target],
+  cursor: Point,
+  settings: Settings,
+) -> Bool {
+  extent = settings.reach + settings.separation + settings.look_radius
+  @between.size == watched.size
+    and (every at, target in watched { @between[at] == target.id })
+    and identical((@area.left, @area.right), (cursor.x - extent, cursor.x + extent))
+    and identical((@area.top, @area.bottom), (cursor.y - extent, cursor.y + extent))
 }
