@@ -98,7 +98,15 @@ pub fn Pointer.new(settings: Settings = Settings {}) -> Pointer { Pointer { sett
 // Replaces the layout. Where targets overlap, a later one is on top. A target that keeps its id
 // and role keeps its progress, even if it has moved.
 pub fn Pointer.set_targets(edit self, take targets: List<Target>) fails LayoutError {
-  claim if fails { identical(self, old self) }
+  claim succeeds == is_valid_layout(old targets)
+  claim if fails { identical(self, old self) } else { identical(@targets, old targets) }
+
+  // The target that fired is remembered as it now is, or as it last was if it's gone.
+  claim if succeeds and old @latch.spent is some(before) {
+    @latch.spent is some(spent)
+      and ((any target in @targets { identical(target, spent.target) })
+        or (identical(spent, before) and @targets.all(target => target.id != before.target.id)))
+  }
 
   check_layout(targets)
   @charges.retain(id => role_of(id, targets) == role_of(id, @targets))
@@ -111,10 +119,12 @@ fn role_of(id: Str, targets: [Target]) -> Role? {
 }
 
 fn check_layout(targets: [Target]) fails LayoutError {
-  claim if succeeds { targets.count(target => target.role is :wake) <= 1 }
+  claim succeeds == is_valid_layout(targets)
 
   var ids = Set<Text>(), has_wake = false
-  for target in targets {
+  for at, target in targets {
+    invariant every id in ids { any earlier in targets[..at] { earlier.id == id } }
+
     if ids.has(target.id) { fail :duplicate_id(target.id) }
     if not target.bounds.has_area() { fail :no_area(target.id) }
     ids.add(target.id)
@@ -225,6 +235,8 @@ pub fn Pointer.cancel_drag(edit self) -> List<Action> {
 
 // Call this if the tracker restarts, since its next sample may then have any time.
 pub fn Pointer.restart_tracking(edit self) {
+  claim @charges.entries.size == 0 and identical(@gaze, Gaze())
+
   @gaze = Gaze()
   @charges = Charges()
 }
@@ -313,6 +325,12 @@ fn Pointer.ring(self, charge: Charge) -> Ring {
 }
 
 // The claims above are written in terms of these definitions, which are never compiled.
+
+spec fn is_valid_layout(targets: [Target]) -> Bool {
+  targets.count(target => target.role is :wake) <= 1 and every at, target in targets {
+    target.bounds.has_area() and every earlier in targets[..at] { earlier.id != target.id }
+  }
+}
 
 // All that one call may return in each mode, and the mode that it then has to leave.
 spec fn is_allowed(before: Mode, actions: [Action], after: Mode) -> Bool {

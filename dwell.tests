@@ -90,6 +90,13 @@ test "time can only go back if tracking is restarted" {
   expect user.look(50, 50, 10ms) == [:click("a")]
 }
 
+test "restarting the tracker clears all progress" {
+  var user = two_buttons()
+  _ = user.look(50, 50, 700ms)
+  user.pointer.restart_tracking()
+  expect user.look(50, 50, 10ms) == [] and user.rings() == ""
+}
+
 test "a stare clicks once, and looking away and back clicks again" {
   var user = two_buttons()
   expect user.look(50, 50, 10s) == [:click("a")] and user.frame?.is_spent == true
@@ -143,6 +150,26 @@ test "following a moving target clicks it once" {
   }
 
   expect actions == [:click("duck")]
+}
+
+test "a target that fired and then moved is remembered where it went" {
+  var user = User([tile("a", 0, 0)])
+  expect user.look(50, 50, 1s) == [:click("a")]
+  user.pointer.set_targets([tile("a", 500, 0)])
+  expect user.look(550, 50, 1s) == []
+
+  // It's replaced where it now stands, or vanishes for a while.
+  user.pointer.set_targets(each([tile("twin", 500, 0)], []))
+  expect user.look(550, 50, 2s) == []
+  user.pointer.set_targets([tile("a", 500, 0)])
+  expect user.look(550, 50, 2s) == []
+}
+
+test "what takes the old place of a target that fired and moved is a new target" {
+  var user = User([key("a", 0, 300)])
+  expect user.look(50, 50, 1s) == [:click("a")]
+  user.pointer.set_targets([key("a", 500, 300), key("b", 0, 300)])
+  expect user.look(250, 250, 710ms) == [:click("b")]
 }
 
 test "a head that turns slowly to the next target clicks that one too" {
