@@ -18,6 +18,9 @@ pub fn Charges.new() -> Charges { Charges {} }
 
 pub fn Charges.add(edit self, watched: [Target], purpose: Purpose, time: Span) {
   claim @grew_by_at_most(old self, time)
+  claim every charge in @entries {
+    (any target in watched { target.id == charge.id }) or old @entries.has(charge)
+  }
 
   for edit charge in @entries {
     if charge.purpose == purpose and watched.any(target => target.id == charge.id) {
@@ -38,11 +41,14 @@ pub fn Charges.has_reached(self, id: Str, purpose: Purpose, level: Duration) -> 
   )
 }
 
-pub fn Charges.drain(edit self, time: Span, is_spared: fn(Str) -> Bool) {
+// Takes attention from every target but those that are watched.
+pub fn Charges.drain(edit self, watched: [Target], time: Span) {
   claim @grew_by_at_most(old self, 0s)
+  claim @is_drained(old self, watched, time)
+  claim if time == 0s { @keeps(old self) }
 
   for edit charge in @entries {
-    if not is_spared(charge.id) {
+    if not watched.any(target => target.id == charge.id) {
       charge.attention = max(charge.attention - time * drain_rate, 0s)
     }
   }
@@ -72,5 +78,23 @@ pub spec fn Charges.could_reach(
 pub spec fn Charges.grew_by_at_most(self, before: Charges, time: Duration) -> Bool {
   every charge in @entries {
     before.could_reach(charge.id, charge.purpose, charge.attention, time)
+  }
+}
+
+// Whether no target has less attention than it had.
+pub spec fn Charges.keeps(self, before: Charges) -> Bool {
+  every charge in before.entries {
+    @could_reach(charge.id, charge.purpose, charge.attention, 0s)
+  }
+}
+
+// Whether each target but these has lost twice this much time, or all that it had.
+pub spec fn Charges.is_drained(self, before: Charges, watched: [Target], time: Duration) -> Bool {
+  every charge in @entries {
+    (any target in watched { target.id == charge.id }) or any earlier in before.entries {
+      earlier.id == charge.id
+        and earlier.purpose == charge.purpose
+        and charge.attention <= earlier.attention - time * 2
+    }
   }
 }

@@ -123,7 +123,9 @@ fn check_layout(targets: [Target]) fails LayoutError {
 
   var ids = Set<Text>(), has_wake = false
   for at, target in targets {
-    invariant every id in ids { any earlier in targets[..at] { earlier.id == id } }
+    invariant every id in ids {
+      any earlier in targets[..at] { earlier.id == id }
+    }
 
     if ids.has(target.id) { fail :duplicate_id(target.id) }
     if not target.bounds.has_area() { fail :no_area(target.id) }
@@ -150,6 +152,21 @@ pub fn Pointer.feed(edit self, sample: Sample) -> Frame fails OutOfOrder {
   claim @charges.grew_by_at_most(old @charges, seen)
   claim if succeeds and result.actions.size > 0 {
     seen > 0s and (old self).is_earned(result.actions, seen) and @charges.entries.size == 0
+  }
+
+  // A blink costs no attention, and a longer loss costs all of it.
+  claim if succeeds and seen == 0s {
+    if (old @gaze).is_within_blink(sample, @settings) {
+      @charges.keeps(old @charges) or (@mode is :dragging(_) and gaze.is_seen(sample))
+    } else {
+      @charges.entries.size == 0
+    }
+  }
+
+  // Whatever isn't being watched loses attention, and during a jump nothing is.
+  claim if succeeds and result.motion is :jumping { @charges.is_drained(old @charges, [], seen) }
+  claim if succeeds and result.motion is :steady and result.cursor is some(cursor) {
+    @charges.is_drained(old @charges, aim.candidates(@targets, @mode, cursor, @settings), seen)
   }
 
   // A look with one candidate can only activate it, and one with more can only magnify.
@@ -188,7 +205,7 @@ pub fn Pointer.feed(edit self, sample: Sample) -> Frame fails OutOfOrder {
   position = @gaze.position()
 
   var actions = List<Action>()
-  if @gaze.motion is :jumping { @charges.drain(interval.tracked, _ => false) }
+  if @gaze.motion is :jumping { @charges.drain([], interval.tracked) }
   if @gaze.motion is :steady and position is some(point) { actions = @watch(point, interval) }
   cursor = position.map(point => @drift.correct(point))
   rings = @charges.entries.map(charge => @ring(charge))
@@ -245,10 +262,11 @@ pub fn Pointer.restart_tracking(edit self) {
 fn Pointer.watch(edit self, position: Point, interval: gaze.Interval) -> List<Action> {
   claim @charges.grew_by_at_most(old @charges, interval.steady)
   claim if result.size > 0 { (old self).is_earned(result, interval.steady) }
+  claim @charges.is_drained(old @charges, (old self).watched_from(position), interval.tracked)
 
   cursor = @drift.correct(position)
   watched = aim.candidates(@targets, @mode, cursor, @settings)
-  @charges.drain(interval.tracked, id => watched.any(target => target.id == id))
+  @charges.drain(watched, interval.tracked)
   was_closed = @latch.is_closed
   @latch.follow_look(position, cursor, watched, interval.steady, @settings)
   if was_closed or @latch.is_closed { return [] }
@@ -363,6 +381,10 @@ spec fn Pointer.is_earned(self, actions: [Action], time: Duration) -> Bool {
         and @charges.could_reach(target.id, :activate, target.dwell_time(@settings), time)
     }
   }
+}
+
+spec fn Pointer.watched_from(self, position: Point) -> [Target] {
+  aim.candidates(@targets, @mode, @drift.correct(position), @settings)
 }
 
 spec fn is_for(actions: [Action], target: Target) -> Bool {

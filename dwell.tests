@@ -56,6 +56,23 @@ test "a glance away drains some of the progress" {
   expect user.look(350, 50, 220ms) == [] and user.rings() == "a 50, b 18"
 }
 
+test "progress drains while the gaze is jumping" {
+  var user = two_buttons()
+  _ = user.look(50, 50, 650ms)
+  for step in 0..10 { _ = user.look(1000 + step * 100, 700, 10ms) }
+  expect user.frame?.motion == :wavering and user.rings() == "a 90"
+  for step in 10..25 { _ = user.look(1000 + step * 100, 700, 10ms) }
+  expect user.frame?.motion == :jumping and user.rings() == "a 40"
+}
+
+test "short visits with searching in between never add up to a click" {
+  var user = two_buttons()
+  for _ in 0..20 {
+    expect user.look(50, 50, 400ms) == []
+    for step in 0..50 { expect user.look(1000 + step * 100, 700, 10ms) == [] }
+  }
+}
+
 test "glancing between two targets chooses neither" {
   var user = two_buttons()
   glance = each(150ms, 300ms, 600ms)

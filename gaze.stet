@@ -45,6 +45,17 @@ pub fn Gaze.follow(edit self, sample: Sample, settings: Settings) -> Interval {
   claim if result.steady > 0s { @motion is :steady }
   claim if @motion is :steady { is_seen(sample) }
   claim identical(@previous, some(sample))
+  claim @last_seen
+    == if is_seen(sample) {
+      some(sample.at)
+    } else if result.is_interrupted {
+      none
+    } else {
+      old @last_seen
+    }
+
+  claim result.is_interrupted
+    == (result.tracked == 0s and not (old self).is_within_blink(sample, settings))
 
   tracked = @tracked_until(sample, settings)
   is_interrupted = tracked == 0s and not @was_seen_within(settings.longest_blink, sample.at)
@@ -137,4 +148,9 @@ pub spec fn seen_between(previous: Sample?, sample: Sample, settings: Settings) 
   earlier = previous else return 0s
   is_prompt = earlier.at <= sample.at and sample.at - earlier.at <= settings.longest_gap
   if is_seen(earlier) and is_seen(sample) and is_prompt { sample.at - earlier.at } else { 0s }
+}
+
+// Whether the user was last seen no more than a blink before this sample.
+pub spec fn Gaze.is_within_blink(self, sample: Sample, settings: Settings) -> Bool {
+  @last_seen is some(seen) and sample.at - seen <= settings.longest_blink
 }
