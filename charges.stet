@@ -22,13 +22,25 @@ pub fn Charges.add(edit self, watched: [Target], purpose: Purpose, time: Span) {
     (any target in watched { target.id == charge.id }) or old @entries.has(charge)
   }
 
+  claim every target in watched {
+    @holds(target.id, purpose, time) and @has_gained(old self, target.id, purpose, time)
+  }
+
   for edit charge in @entries {
     if charge.purpose == purpose and watched.any(target => target.id == charge.id) {
       charge.attention += time
     }
   }
 
-  for target in watched {
+  for at, target in watched {
+    invariant every done in watched[..at] { @holds(done.id, purpose, time) }
+    invariant every one in watched { @has_gained(old self, one.id, purpose, time) }
+    invariant every charge in @entries {
+      if charge.purpose == purpose and any one in watched { one.id == charge.id } {
+        charge.attention >= time
+      }
+    }
+
     if not @has_reached(target.id, purpose, 0s) {
       @entries.push(Charge { id: target.id, purpose, attention: time })
     }
@@ -46,6 +58,11 @@ pub fn Charges.drain(edit self, watched: [Target], time: Span) {
   claim @grew_by_at_most(old self, 0s)
   claim @is_drained(old self, watched, time)
   claim if time == 0s { @keeps(old self) }
+  claim every charge in old @entries {
+    if charge.attention > 0s and any target in watched { target.id == charge.id } {
+      @entries.has(charge)
+    }
+  }
 
   for edit charge in @entries {
     if not watched.any(target => target.id == charge.id) {
@@ -78,6 +95,27 @@ pub spec fn Charges.could_reach(
 pub spec fn Charges.grew_by_at_most(self, before: Charges, time: Duration) -> Bool {
   every charge in @entries {
     before.could_reach(charge.id, charge.purpose, charge.attention, time)
+  }
+}
+
+pub spec fn Charges.holds(self, id: Str, purpose: Purpose, level: Duration) -> Bool {
+  any charge in @entries {
+    charge.id == id and charge.purpose == purpose and level <= charge.attention
+  }
+}
+
+// Whether the target has all the attention that it had, and this much more.
+pub spec fn Charges.has_gained(
+  self,
+  before: Charges,
+  id: Str,
+  purpose: Purpose,
+  time: Duration,
+) -> Bool {
+  every earlier in before.entries {
+    if earlier.id == id and earlier.purpose == purpose {
+      @holds(id, purpose, earlier.attention + time)
+    }
   }
 }
 

@@ -154,6 +154,16 @@ pub fn Pointer.feed(edit self, sample: Sample) -> Frame fails OutOfOrder {
     seen > 0s and (old self).is_earned(result.actions, seen) and @charges.entries.size == 0
   }
 
+  // A look that holds and isn't spent gives all of its time to each candidate, and acts as soon as
+  // one of them has had its dwell.
+  claim if succeeds and (old @gaze).is_continued_by(sample, @settings) { result.motion is :steady }
+  claim if succeeds
+      and (old @gaze).is_continued_by(sample, @settings)
+      and result.actions.size == 0
+      and not (old @latch.is_closed or result.is_spent) {
+    result.cursor is some(cursor) and @is_still_filling(old self, cursor, seen)
+  }
+
   // A blink costs no attention, and a longer loss costs all of it.
   claim if succeeds and seen == 0s {
     if (old @gaze).is_within_blink(sample, @settings) {
@@ -263,6 +273,11 @@ fn Pointer.watch(edit self, position: Point, interval: gaze.Interval) -> List<Ac
   claim @charges.grew_by_at_most(old @charges, interval.steady)
   claim if result.size > 0 { (old self).is_earned(result, interval.steady) }
   claim @charges.is_drained(old @charges, (old self).watched_from(position), interval.tracked)
+  claim if interval.steady > 0s
+      and result.size == 0
+      and not (old @latch.is_closed or @latch.is_closed) {
+    @is_still_filling(old self, @drift.correct(position), interval.steady)
+  }
 
   cursor = @drift.correct(position)
   watched = aim.candidates(@targets, @mode, cursor, @settings)
@@ -380,6 +395,21 @@ spec fn Pointer.is_earned(self, actions: [Action], time: Duration) -> Bool {
       is_for(actions, target)
         and @charges.could_reach(target.id, :activate, target.dwell_time(@settings), time)
     }
+  }
+}
+
+// Whether each candidate has gained this much attention, and has yet to reach its dwell. A drag
+// whose cursor has left the spot for the drop starts again from nothing.
+spec fn Pointer.is_still_filling(self, before: Pointer, cursor: Point, time: Duration) -> Bool {
+  watched = aim.candidates(before.targets, before.mode, cursor, @settings)
+  purpose: Purpose = if watched.size == 1 { :activate } else { :magnify }
+  goes_on = before.mode is not :dragging(_)
+    or (before.drop_spot is some(spot) and spot.distance_to(cursor) <= @settings.look_radius)
+  every target in watched {
+    full = if watched.size == 1 { target.dwell_time(@settings) } else { @settings.dwell }
+    @charges.holds(target.id, purpose, time)
+      and not @charges.holds(target.id, purpose, full)
+      and (not goes_on or @charges.has_gained(before.charges, target.id, purpose, time))
   }
 }
 

@@ -44,6 +44,10 @@ pub fn Gaze.follow(edit self, sample: Sample, settings: Settings) -> Interval {
   claim result.steady <= result.tracked
   claim if result.steady > 0s { @motion is :steady }
   claim if @motion is :steady { is_seen(sample) }
+  claim if (old self).is_continued_by(sample, settings) {
+    @motion is :steady and result.steady == result.tracked
+  }
+
   claim identical(@previous, some(sample))
   claim @last_seen
     == if is_seen(sample) {
@@ -153,4 +157,13 @@ pub spec fn seen_between(previous: Sample?, sample: Sample, settings: Settings) 
 // Whether the user was last seen no more than a blink before this sample.
 pub spec fn Gaze.is_within_blink(self, sample: Sample, settings: Settings) -> Bool {
   @last_seen is some(seen) and sample.at - seen <= settings.longest_blink
+}
+
+// Whether this sample comes promptly, and falls within a look that's steady.
+pub spec fn Gaze.is_continued_by(self, sample: Sample, settings: Settings) -> Bool {
+  @motion is :steady
+    and seen_between(@previous, sample, settings) > 0s
+    and @look is some(look)
+    and sample.position is some(point)
+    and look.center.distance_to(point) <= settings.look_radius
 }
