@@ -199,7 +199,8 @@ pub fn Pointer.feed(edit self, sample: Sample) -> Frame fails OutOfOrder {
   claim if @gaze.motion is not :steady { identical(@latch, old @latch) }
 
   // A look at the spot or the target that acted does nothing, for as long as they're remembered.
-  // Short of a new action, they're only forgotten once the gaze has clearly left them.
+  // Short of a new action, they're only forgotten once the gaze has clearly left them. A look at
+  // any other target isn't spent, and one that's far enough away makes the latch forget.
   claim if succeeds and result.motion is :steady {
     @gaze.position() is some(position)
       and result.cursor is some(cursor)
@@ -455,6 +456,10 @@ spec fn Pointer.respects_latch(
   after: Latch,
 ) -> Bool {
   watched = aim.candidates(@targets, @mode, cursor, @settings)
+  if actions.size == 0 and after.is_closed and not @latch.may_cover(position, watched, @settings) {
+    return false
+  }
+
   if @latch.covers(position, watched, @settings) and not (actions.size == 0 and after.is_closed) {
     return false
   }

@@ -86,7 +86,14 @@ pub spec fn Latch.covers(self, gaze: Point, watched: [Target], settings: Setting
     or (@spent is some(spent) and any target in watched { target.id == spent.target.id })
 }
 
-// Whether it still has all that it should, after this much more of a steady look here.
+// The same, but also for a target in the spent one's exact place, or an empty place near it.
+pub spec fn Latch.may_cover(self, gaze: Point, watched: [Target], settings: Settings) -> Bool {
+  @covers(gaze, watched, settings)
+    or (@spent is some(spent)
+      and (watched.size == 0 or any target in watched { target.bounds == spent.target.bounds }))
+}
+
+// Whether it has all that it should and no more, after this much more of a steady look here.
 pub spec fn Latch.remembers(
   self,
   before: Latch,
@@ -102,7 +109,7 @@ pub spec fn Latch.remembers(
     (some(spot), some(after)) => if spot.point.distance_to(gaze) <= settings.look_radius {
       identical(after, Anchor { point: spot.point })
     } else {
-      after.ages(spot, time)
+      after.lingers(spot, gaze, time, settings)
     }
   }
 
@@ -114,7 +121,7 @@ pub spec fn Latch.remembers(
       and if @is_closed {
         identical(after.anchor, Anchor { point: gaze })
       } else {
-        after.anchor.ages(spent.anchor, time)
+        after.anchor.lingers(spent.anchor, gaze, time, settings)
       }
   }
 
@@ -126,8 +133,16 @@ spec fn Anchor.is_left(self, gaze: Point, time: Duration, settings: Settings) ->
     or @point.distance_to(gaze) > settings.look_radius + settings.wander
 }
 
-spec fn Anchor.ages(self, before: Anchor, time: Duration) -> Bool {
-  identical(@point, before.point) and @time_away <= before.time_away + time
+spec fn Anchor.lingers(
+  self,
+  before: Anchor,
+  gaze: Point,
+  time: Duration,
+  settings: Settings,
+) -> Bool {
+  identical(@point, before.point)
+    and @time_away <= before.time_away + time
+    and not @is_left(gaze, 0s, settings)
 }
 
 // Whether it differs only in where its target is, and what that's like.
