@@ -12,23 +12,119 @@ pub fn candidates(layout: [Target], mode: Mode, point: Point, settings: Settings
 
   claim result.size <= layout.count(target => target.is_live(mode))
 
-  var nearest = F64.infinity()
-  for target in layout {
-    if target.is_live(mode) { nearest = min(nearest, target.bounds.distance_to(point)) }
+  // Each candidate is about as near as the nearest target, which is within reach. And no target
+  // that's about as near is left out, unless one on top covers the part that's that near.
+  claim every first in layout {
+    if is_nearest(first, layout, mode, point) {
+      distance = first.bounds.distance_to(point)
+      if distance > settings.reach {
+        result.size == 0
+      } else {
+        result.size > 0
+          and result.all(
+            target => target.bounds.distance_to(point) - distance < settings.separation
+          )
+          and leaves_none_out(result, layout, mode, point, distance, settings.separation)
+      }
+    }
   }
 
+  nearest = nearest_distance(layout, mode, point)
   if nearest > settings.reach { return [] }
 
-  close = layout.filter(
-    target => target.is_live(mode)
-      and target.bounds.distance_to(point) - nearest < settings.separation
-  )
-  window = Rect.around(point, nearest + settings.separation)
-  var visible = List<Target>()
-  for index, target in close {
-    part = target.bounds.clipped_to(window)
-    if not close[index + 1..].any(upper => upper.bounds.contains(part)) { visible.push(target) }
+  close = layout.filter(target => is_close(target, mode, point, nearest, settings.separation))
+  visible = uncovered(close, Rect.around(point, nearest + settings.separation))
+  prove leaves_none_out(visible, layout, mode, point, nearest, settings.separation) by {
+    keeps_order(layout, target => is_close(target, mode, point, nearest, settings.separation))
   }
 
   visible
+}
+
+fn nearest_distance(layout: [Target], mode: Mode, point: Point) -> F64 {
+  claim every first in layout {
+    if is_nearest(first, layout, mode, point) { identical(result, first.bounds.distance_to(point)) }
+  }
+
+  var nearest = F64.infinity()
+  for at, target in layout {
+    invariant identical(nearest, F64.infinity()) or any done in layout[..at] {
+      done.is_live(mode) and identical(nearest, done.bounds.distance_to(point))
+    }
+
+    invariant every done in layout[..at] {
+      not (done.is_live(mode) and done.bounds.distance_to(point) < nearest)
+    }
+
+    if target.is_live(mode) { nearest = min(nearest, target.bounds.distance_to(point)) }
+  }
+
+  nearest
+}
+
+fn is_close(target: Target, mode: Mode, point: Point, nearest: F64, separation: F64) -> Bool {
+  target.is_live(mode) and target.bounds.distance_to(point) - nearest < separation
+}
+
+// Leaves out each target whose part in the window is all under a later one.
+fn uncovered(targets: [Target], window: Rect) -> List<Target> {
+  claim min(targets.size, 1) <= result.size <= targets.size
+  claim every target in result {
+    any given in targets { identical(given, target) }
+  }
+
+  claim every at, target in targets {
+    (any one in result { identical(one, target) })
+      or any upper in targets[at + 1..] { upper.bounds.contains(target.bounds.clipped_to(window)) }
+  }
+
+  var visible = List<Target>()
+  for index, target in targets {
+    part = target.bounds.clipped_to(window)
+    if not targets[index + 1..].any(upper => upper.bounds.contains(part)) { visible.push(target) }
+  }
+
+  visible
+}
+
+spec fn is_nearest(target: Target, layout: [Target], mode: Mode, point: Point) -> Bool {
+  target.is_live(mode) and every other in layout {
+    if other.is_live(mode) {
+      target.bounds.distance_to(point) <= other.bounds.distance_to(point)
+    }
+  }
+}
+
+spec fn leaves_none_out(
+  found: [Target],
+  layout: [Target],
+  mode: Mode,
+  point: Point,
+  nearest: F64,
+  separation: F64,
+) -> Bool {
+  window = Rect.around(point, nearest + separation)
+  every at, target in layout {
+    if target.is_live(mode) and target.bounds.distance_to(point) - nearest < separation {
+      (any one in found { identical(one, target) }) or any upper in layout[at + 1..] {
+        upper.is_live(mode) and upper.bounds.contains(target.bounds.clipped_to(window))
+      }
+    }
+  }
+}
+
+// What follows a target in a filtered layout is what followed it before, filtered.
+proof fn keeps_order(layout: [Target], keep: fn(Target) -> Bool) {
+  spec kept = layout.filter(keep)
+  claim every at, target in layout {
+    index = layout[..at].filter(keep).size
+    if keep(target) {
+      index < kept.size
+        and identical(kept[index], target)
+        and identical(kept[index + 1..], layout[at + 1..].filter(keep))
+    }
+  } by {
+    filter_join(layout[..at], layout[at..], keep)
+    filter_join(layout[at..at + 1], layout[at + 1..], keep)
+  }
 }
