@@ -42,3 +42,17 @@ fn learned(offset: F64, miss: F64, target_size: F64, settings: Settings) -> F64 
 pub spec fn Drift.is_within(self, limit: F64) -> Bool {
   not (@offset.x.abs() > limit or @offset.y.abs() > limit)
 }
+
+// Whether this is the choice that waits to be confirmed.
+pub spec fn Drift.awaits(self, target: Target, gaze: Point) -> Bool {
+  @unconfirmed is some(choice) and identical(choice.target, target) and identical(choice.gaze, gaze)
+}
+
+// Only the waiting choice is accepted, which uses it up. A refusal changes nothing.
+pub spec fn Drift.answers_confirmation(self, before: Drift, id: Str, is_accepted: Bool) -> Bool {
+  if before.unconfirmed is some(choice) and choice.target.id == id {
+    is_accepted and @unconfirmed is none
+  } else {
+    not is_accepted and identical(self, before)
+  }
+}

@@ -91,6 +91,7 @@ pub type Pointer {
   claim every pub method except [confirm, forget_offset] {
     identical(@drift.offset, old @drift.offset)
   }
+  claim every pub method except [feed, confirm, forget_offset] { identical(@drift, old @drift) }
   claim @drift.is_within(@settings.largest_offset)
 
 pub fn Pointer.new(settings: Settings = Settings {}) -> Pointer { Pointer { settings } }
@@ -190,6 +191,15 @@ pub fn Pointer.feed(edit self, sample: Sample) -> Frame fails OutOfOrder {
       and request.is_about(aim.candidates(@targets, @mode, cursor, @settings), cursor, @settings)
   }
 
+  // The choice that can be confirmed is the latest target to fire, with the uncorrected gaze.
+  claim if succeeds and result.actions.size > 0 and result.actions is not [:magnify(_)] {
+    @latch.spent is some(spent)
+      and @gaze.position() is some(position)
+      and @drift.awaits(spent.target, position)
+  } else {
+    identical(@drift, old @drift)
+  }
+
   // Acting closes the latch, nothing acts while it's closed, and only a steady look changes it.
   claim if succeeds { result.is_spent == @latch.is_closed }
   claim if succeeds and result.actions.size > 0 {
@@ -225,13 +235,21 @@ pub fn Pointer.feed(edit self, sample: Sample) -> Frame fails OutOfOrder {
 
 // Says that the latest choice, of this target, was what the user meant, so that the offset can
 // learn from it. Returns false if that wasn't the latest choice, or was confirmed already.
-pub fn Pointer.confirm(edit self, id: Str) -> Bool { @drift.confirm(id, @settings) }
+pub fn Pointer.confirm(edit self, id: Str) -> Bool {
+  claim @drift.answers_confirmation(old @drift, id, result)
+
+  @drift.confirm(id, @settings)
+}
 
 // What's added to the tracker's position to get the cursor's.
 pub fn Pointer.offset(self) -> Point { @drift.offset }
 
 // Call this after the tracker is calibrated again, or for a new user.
-pub fn Pointer.forget_offset(edit self) { @drift = Drift() }
+pub fn Pointer.forget_offset(edit self) {
+  claim identical(@drift, Drift())
+
+  @drift = Drift()
+}
 
 // Starts rest mode, as a rest target would. Like `wake` and `cancel_drag`, it returns the actions
 // to carry out.

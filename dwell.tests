@@ -562,3 +562,69 @@ test "changing the offset doesn't count as looking away" {
   user.pointer.set_targets([tile("b", 20, 20)])
   expect user.look(10, 10, 3s) == []
 }
+
+test "only the latest choice can be confirmed, whatever its role" {
+  var user = User([tile("a", 0, 0), Target { ..tile("card", 300, 0), role: :draggable }])
+  expect user.look(70, 10, 1s) + user.look(330, 70, 1s) == [:click("a"), :pick_up("card")]
+  expect not user.pointer.confirm("a") and user.pointer.offset() == Point(0.0, 0.0)
+  expect user.pointer.confirm("card") and user.pointer.offset() == Point(5.0, -5.0)
+}
+
+test "a choice from before a new calibration can't be confirmed" {
+  var user = two_buttons()
+  expect user.look(70, 10, 1s) == [:click("a")]
+  user.pointer.forget_offset()
+  expect not user.pointer.confirm("a")
+}
+
+// A user whose tracker is known to aim 30 pixels left and 20 low.
+fn corrected() -> User {
+  var user = User([tile("guide", 0, 0)], Settings { learning_rate: 1.0 })
+  expect user.look(20, 70, 1s) + user.look(2000, 2000, 200ms) == [:click("guide")]
+  expect user.pointer.confirm("guide") and user.pointer.offset() == Point(30.0, -20.0)
+  user
+}
+
+// The offset after a further confirmed look at (10, 10), in a target of this size.
+fn taught_by(width: F64, height: F64) -> Point {
+  var user = corrected()
+  user.pointer.set_targets([
+    Target { id: "a", bounds: Rect(10.0 - width / 2.0, 10.0 - height / 2.0, width, height) },
+  ])
+  expect user.look(10, 10, 1s) == [:click("a")] and user.pointer.confirm("a")
+  user.pointer.offset()
+}
+
+test taught_by {
+  150.0, 150.0 => Point(0.0, 0.0)
+  151.0, 150.0 => Point(30.0, 0.0)
+  150.0, 151.0 => Point(0.0, -20.0)
+}
+
+test "the cursor is corrected in a jump, in a blink and after a restart" {
+  var user = corrected()
+  _ = user.blink(500ms)
+  expect user.frame?.motion == :blinking and user.frame?.cursor == Point(2030.0, 1980.0)
+  _ = user.blink(10ms)
+  expect user.frame?.motion == :lost and user.frame?.cursor is none
+  user.pointer.restart_tracking()
+  _ = user.look(500, 500, 10ms)
+  expect user.frame?.motion == :jumping and user.frame?.cursor == Point(530.0, 480.0)
+}
+
+test "a drop lands at the corrected cursor" {
+  var user = corrected()
+  user.pointer.set_targets(desk().pointer.targets)
+  expect user.look(20, 70, 1s) == [:pick_up("card")]
+  expect user.look(370, 320, 710ms) == card_dropped_at(400.0, 300.0)
+}
+
+test "a corrected look that's still within reach of a vanished target hasn't left it" {
+  var user = corrected()
+  user.pointer.set_targets([key("a", 0, 300)])
+  expect user.look(200, 150, 1s) == [:click("a")]
+  user.pointer.set_targets([])
+  expect user.look(-60, 150, 1s) == []
+  user.pointer.set_targets([key("a", 0, 300)])
+  expect user.look(-60, 150, 2s) == []
+}
