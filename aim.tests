@@ -46,6 +46,11 @@ test "a covered target is never a candidate" {
   expect aimed_at(targets, each(-20, 0, 25, 50, 70), 25) == "over"
 }
 
+test "from outside, a lower target is a rival only if it shows near the look" {
+  expect aimed_at([square("under", 0, 0, 100), square("over", 0, 30, 40)], -20, 50) == "under over"
+  expect aimed_at([square("under", 0, 0, 100), square("over", 0, 20, 60)], -20, 50) == "over"
+}
+
 test "nothing is aimed at on an empty screen" { expect aimed_at([], 0, 0) == "" }
 
 type Near = Int where -60 <= it <= 60

@@ -102,6 +102,14 @@ pub fn Pointer.set_targets(edit self, take targets: List<Target>) fails LayoutEr
   claim succeeds == is_valid_layout(old targets)
   claim if fails { identical(self, old self) } else { identical(@targets, old targets) }
 
+  // A layout may be set on every frame, so it mustn't disturb a dwell that's under way.
+  claim identical(@gaze, old @gaze) and identical(@drop_spot, old @drop_spot)
+  claim every charge in old @charges.entries {
+    if role_of(charge.id, @targets) == role_of(charge.id, old @targets) {
+      @charges.entries.has(charge)
+    }
+  }
+
   // The target that fired is remembered as it now is, or as it last was if it's gone.
   claim if succeeds and old @latch.spent is some(before) {
     @latch.spent is some(spent)

@@ -90,6 +90,14 @@ test "progress follows a target through a new layout, and goes when the target d
   expect user.look(50, 50, 60ms) == [] and user.rings() == "c 10"
 }
 
+test "a ring is no more than full when a new layout shortens its dwell" {
+  var user = two_buttons()
+  _ = user.look(50, 50, 650ms)
+  user.pointer.set_targets([Target { ..tile("a", 0, 0), dwell: 100ms }])
+  expect user.blink(10ms) == [] and user.rings() == "a 100"
+  expect user.look(50, 50, 20ms) == [:click("a")]
+}
+
 test "a bad layout is refused" {
   var pointer = Pointer()
   expect pointer.set_targets([tile("a", 0, 0), tile("a", 300, 0)]) fails :duplicate_id("a")
@@ -111,6 +119,7 @@ test "restarting the tracker clears all progress" {
   var user = two_buttons()
   _ = user.look(50, 50, 700ms)
   user.pointer.restart_tracking()
+  expect user.pointer.charges.entries == []
   expect user.look(50, 50, 10ms) == [] and user.rings() == ""
 }
 
@@ -449,6 +458,22 @@ test "one dwell picks up, and a second drops" {
   expect user.pointer.mode == :pointing
 }
 
+test "a drop takes no longer if the layout is set on every frame" {
+  var user = carrying_the_card(), actions = List<Action>()
+  for _ in 0..71 {
+    user.pointer.set_targets(desk().pointer.targets)
+    actions += user.look(400, 300, 10ms)
+  }
+
+  expect actions == card_dropped_at(400.0, 300.0)
+}
+
+test "a blink keeps the progress toward a drop" {
+  var user = carrying_the_card()
+  expect user.look(400, 300, 410ms) + user.blink(400ms) + user.look(400, 300, 300ms) == []
+  expect user.look(400, 300, 10ms) == card_dropped_at(400.0, 300.0)
+}
+
 test "a drop just outside its zone lands inside it" {
   var user = carrying_the_card()
   expect user.look(820, 300, 1s) == card_dropped_at(800.0, 300.0)
@@ -511,6 +536,8 @@ test "a drop in a magnified view maps back to the screen" {
   request = Magnification { between: ["a", "b"], area: Rect(20.0, -30.0, 160.0, 160.0) }
   view = Rect(100.0, 100.0, 480.0, 320.0)
   expect request.on_screen(Point(400.0, 260.0), view) == Point(120.0, 50.0)
+  cropped = Magnification { ..request, area: Rect(20.0, 0.0, 160.0, 80.0) }
+  expect cropped.on_screen(Point(400.0, 260.0), view) == Point(120.0, 40.0)
 }
 
 test "a confirmed choice moves the offset part of the way, once" {

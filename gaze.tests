@@ -39,6 +39,46 @@ test "a stray sample neither moves nor ends a look" {
   expect gaze.hold(here, 50ms) == 40ms and gaze.position() == here
 }
 
+test "stray samples that keep landing in one place never take over a look" {
+  var gaze = settled()
+  for _ in 0..50 {
+    expect gaze.hold(there, 40ms) == 0s and gaze.motion == :wavering
+    expect gaze.hold(here, 50ms) == 40ms and gaze.position() == here
+  }
+}
+
+test "a look ends if the gaze is mostly outside it, though it keeps coming back" {
+  var gaze = settled()
+  for step in 0..8 {
+    _ = gaze.hold(Point(1000.0 + 100.0 * F64(step), 100.0), 10ms)
+  }
+
+  _ = gaze.hold(here, 10ms)
+  for step in 0..5 {
+    _ = gaze.hold(Point(1000.0 + 100.0 * F64(step), 100.0), 10ms)
+  }
+
+  expect gaze.motion == :jumping
+}
+
+test "the time in a jump isn't steady, even if a look settles at once" {
+  var gaze = settled()
+  interval = gaze.follow(Sample { at: 310ms, position: there }, Settings { settle: 0s })
+  expect gaze.motion == :steady and gaze.position() == there and interval.steady == 0s
+}
+
+fn smoothed_step(smoothing: Span, gap: Duration) -> Point? {
+  var gaze = settled()
+  _ = gaze.follow(Sample { at: 300ms + gap, position: Point(132.0, 100.0) }, Settings { smoothing })
+  gaze.position()
+}
+
+test smoothed_step {
+  30ms, 10ms => Point(108.0, 100.0)
+  0ms, 10ms  => Point(132.0, 100.0)
+  0ms, 0ms   => Point(132.0, 100.0)
+}
+
 test "a fast sweep is never steady, and the position follows it" {
   var gaze = settled()
   for step in 1..=40 {
