@@ -124,6 +124,7 @@ proof fn keeps_order(layout: [Target], keep: fn(Target) -> Bool) {
         and identical(kept[index + 1..], layout[at + 1..].filter(keep))
     }
   } by {
+    // Cut the layout just before the target, and again just after it.
     filter_join(layout[..at], layout[at..], keep)
     filter_join(layout[at..at + 1], layout[at + 1..], keep)
   }

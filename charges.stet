@@ -32,9 +32,7 @@ pub fn Charges.add(edit self, watched: [Target], purpose: Purpose, time: Span) {
     }
   }
 
-  for at, target in watched {
-    invariant every done in watched[..at] { @holds(done.id, purpose, time) }
-    invariant every one in watched { @has_gained(old self, one.id, purpose, time) }
+  for target in watched {
     invariant every charge in @entries {
       if charge.purpose == purpose and any one in watched { one.id == charge.id } {
         charge.attention >= time
