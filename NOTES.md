@@ -7,6 +7,7 @@
 - **How far is somewhere else?** A stare wanders, so the same place only acts again after a look
   more than 80 pixels away (`look_radius` plus `wander`), a whole dwell away, or another action. The
   cost is that a short glance at the next key of 60 pixels isn't a way to type a double letter.
+  A gaze that wanders off for a whole dwell still counts as a new look (README.md has the rates).
 - **Should a small neighbor be clickable straight after a click?** It isn't, if the look at it is
   within `look_radius` of that click. A stare wanders that far, so allowing it would click neighbors
   that nobody chose. Rule 1 wins over rule 5 there, and the user has to glance away first.
