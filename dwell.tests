@@ -264,6 +264,15 @@ test "a stare that slips away and back doesn't click what appeared under it" {
   }
 }
 
+test "the slips of a stare don't add up to a click on a large target that appeared under it" {
+  var user = User([tile("next", 0, 0)])
+  expect user.look(50, 50, 1s) == [:click("next")]
+  user.pointer.set_targets([key("erase", 0, 200)])
+  for _ in 0..10 {
+    expect user.look(95, 50, 250ms) + user.look(50, 50, 10s) == []
+  }
+}
+
 // Clicks one of two touching buttons, and then stares at the center of the other.
 fn clicks_the_next_button(side: Int, look_radius: Distance) -> Bool {
   var user = User([key("a", 0, side), key("b", side, side)], Settings { look_radius })
