@@ -188,6 +188,11 @@ pub fn Pointer.feed(edit self, sample: Sample) -> Frame fails OutOfOrder {
     @charges.is_drained(old @charges, aim.candidates(@targets, @mode, cursor, @settings), seen)
   }
 
+  // A spent look attends to nothing, so the slips of one stare can't add up to another action.
+  claim if succeeds and result.motion is :steady and result.is_spent {
+    @charges.is_drained(old @charges, [], seen)
+  }
+
   // A look with one candidate can only activate it, and one with more can only magnify.
   claim if succeeds and result.actions.size > 0 {
     result.cursor is some(cursor)
