@@ -33,7 +33,7 @@
 - Nothing that appears under a look that has acted can fire until the gaze moves. A target with the
   same id or the same bounds as the one that fired needs a look away from it altogether.
 - The next target starts to charge as soon as the gaze is off the one that fired. If the gaze slips
-  back, the look is spent again.
+  back, the look is spent again, and every target loses attention.
 - A target that isn't live in the current mode neither rivals nor covers one that is.
 - The dwell to drop has to be spent in one spot, so searching a large zone doesn't drop.
 - A drag goes on if its item leaves the layout.

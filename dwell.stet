@@ -313,9 +313,9 @@ fn Pointer.watch(edit self, position: Point, interval: gaze.Interval) -> List<Ac
 
   cursor = @drift.correct(position)
   watched = aim.candidates(@targets, @mode, cursor, @settings)
-  @charges.drain(watched, interval.tracked)
   was_closed = @latch.is_closed
   @latch.follow_look(position, cursor, watched, interval.steady, @settings)
+  @charges.drain(if @latch.is_closed { [] } else { watched[..] }, interval.tracked)
   if was_closed or @latch.is_closed { return [] }
 
   if @mode is :dragging(_) { @restart_drop_if_moved(cursor) }
