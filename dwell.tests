@@ -304,6 +304,12 @@ test "a look between the target that fired and its neighbor does nothing until t
   expect user.look(100, 200, 110ms) + user.look(100, 50, 710ms) is [:magnify(_)]
 }
 
+test "a small button on a page that was clicked can still be magnified" {
+  var user = User([key("page", 0, 1000), key("close", 900, 18)])
+  expect user.look(100, 100, 1s) + user.look(500, 900, 5s) == [:click("page")]
+  expect user.look(909, 9, 710ms) is [:magnify(request)] and request.between == ["page", "close"]
+}
+
 fn two_neighbors() -> User {
   User([tile("a", 0, 0), tile("b", 100, 0), tile("far", 900, 0)])
 }
