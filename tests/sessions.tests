@@ -70,6 +70,17 @@ fn Session.look(edit self, column: Cell, row: Cell, tenths: Tenths) {
   }
 }
 
+// Holds perfectly still for two seconds, and returns the actions.
+fn Session.stare(edit self, point: Point) -> List<Action> {
+  var actions = List<Action>()
+  for _ in 0..100 {
+    @now += 20ms
+    actions += @pointer.feed(Sample { at: @now, position: point }).actions
+  }
+
+  actions
+}
+
 fn Session.report(edit self, position: Point?) {
   @now += 20ms
   if @was_seen and position is not none { @seen_since_action += 20ms }
@@ -149,6 +160,31 @@ test "a gaze that stays in one place acts at most once, whatever else happens" (
   }
 
   expect session.activations <= 1
+}
+
+// Looks at two places that are this many cells apart are clearly different looks.
+const far = 2
+
+test "after a look far from the last action, a look between neighbors is offered magnification" (
+  seed: u32,
+  placements: List<Placement>,
+  first: (Cell, Cell),
+  glance: (Cell, Cell),
+  last: (Cell, Cell),
+) {
+  targets = layout(placements + first_layout).map(target => Target { ..target, role: :button })
+  page = Target { id: "page", bounds: Rect(-1000.0, -1000.0, 2000.0, 2000.0) }
+  var session = Session(seed), fresh = Session(seed)
+  session.pointer.set_targets([page] + targets)
+  fresh.pointer.set_targets([page] + targets)
+
+  session.look(first.0, first.1, 10)
+  if max((glance.0 - first.0).abs(), (glance.1 - first.1).abs()) < far { return }
+  session.look(glance.0, glance.1, 2)
+
+  // A user who has done nothing yet shows whether the last look is unclear.
+  point = Point(F64(last.0) * 60.0, F64(last.1) * 60.0)
+  if fresh.stare(point) is [:magnify(_)] { expect session.stare(point) is [:magnify(_)] }
 }
 
 test "any numbers from a tracker leave the cursor and the offset finite" (
