@@ -32,6 +32,8 @@
 - Time spent between neighbors counts toward magnifying them, and never toward activating one.
 - Nothing that appears under a look that has acted can fire until the gaze moves. A target with the
   same id or the same bounds as the one that fired needs a look away from it altogether.
+- Once the gaze has been more than 80 pixels from where a target fired, even without leaving it, a
+  look between that target and another asks for magnification. Either can then be chosen.
 - The next target starts to charge as soon as the gaze is off the one that fired. If the gaze slips
   back, the look is spent again, and every target loses attention.
 - A target that isn't live in the current mode neither rivals nor covers one that is.

@@ -221,7 +221,7 @@ pub fn Pointer.feed(edit self, sample: Sample) -> Frame fails OutOfOrder {
 
   claim if @gaze.motion is not :steady { identical(@latch, old @latch) }
 
-  // A look at the spot or the target that acted does nothing, for as long as they're remembered.
+  // A look at the spot that acted, or at just that target, does nothing while they're remembered.
   // Short of a new action, they're only forgotten once the gaze has clearly left them. A look at
   // any other target isn't spent, and one that's far enough away makes the latch forget.
   claim if succeeds and result.motion is :steady {
@@ -475,7 +475,8 @@ spec fn Pointer.has_latched(self, actions: [Action]) -> Bool {
     and (actions is [:magnify(_)]
       or (@latch.spent is some(spent)
         and is_for(actions, spent.target)
-        and identical(spent.anchor, Anchor { point: position })))
+        and identical(spent.anchor, Anchor { point: position })
+        and identical(spent.origin, some(position))))
 }
 
 spec fn Pointer.respects_latch(

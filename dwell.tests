@@ -299,7 +299,7 @@ test "a button that's too near the last click can be clicked after a glance away
 
 test "a look between the target that fired and its neighbor does nothing until the user has left" {
   var user = User([tile("a", 0, 0), tile("b", 100, 0)])
-  expect user.look(10, 50, 1s) + user.look(100, 50, 5s) == [:click("a")]
+  expect user.look(20, 50, 1s) + user.look(100, 50, 5s) == [:click("a")]
   expect user.frame?.is_spent == true
   expect user.look(100, 200, 110ms) + user.look(100, 50, 710ms) is [:magnify(_)]
 }
@@ -308,6 +308,24 @@ test "a small button on a page that was clicked can still be magnified" {
   var user = User([key("page", 0, 1000), key("close", 900, 18)])
   expect user.look(100, 100, 1s) + user.look(500, 900, 5s) == [:click("page")]
   expect user.look(909, 9, 710ms) is [:magnify(request)] and request.between == ["page", "close"]
+}
+
+// Clicks a page this far to the left of its small button, and then stares at that button.
+fn magnifies_from(distance: Int) -> Bool {
+  var user = User([key("page", 0, 1000), key("close", 900, 18)])
+  expect user.look(909 - distance, 9, 1s) == [:click("page")]
+  user.look(909, 9, 5s) is [:magnify(_)]
+}
+
+test magnifies_from {
+  80 => false
+  81 => true
+}
+
+test "passing over a small button doesn't let the page under it be clicked again" {
+  var user = User([key("page", 0, 1000), key("close", 900, 18)])
+  expect user.look(100, 100, 1s) + user.look(909, 9, 600ms) + user.look(100, 100, 5s)
+    == [:click("page")]
 }
 
 fn two_neighbors() -> User {

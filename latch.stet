@@ -11,8 +11,12 @@ import ./tuning { Settings, Span }
 // last there. It's an uncorrected position, or a change of offset could pass for looking away.
 pub data Anchor { point: Point, time_away: Span = 0s }
 
-// The target that fired. Its anchor is the last place where the gaze was on it.
-pub data Spent { target: Target, anchor: Anchor }
+// The target that fired.
+pub data Spent {
+  target: Target,
+  anchor: Anchor,  // The last place where the gaze was on it.
+  origin: Point?,  // Where the gaze was when it fired, until the gaze has been far from there.
+}
 
 // The spot protects whatever appears under a still gaze, and the target protects a large one that
 // the gaze wanders over. Each is forgotten once the user has clearly left it.
@@ -23,7 +27,7 @@ pub fn Latch.closed_at(gaze: Point, target: Target?) -> Latch {
   anchor = Anchor { point: gaze }
   Latch {
     spot: anchor,
-    spent: target.map(fired => Spent { target: fired, anchor }),
+    spent: target.map(fired => Spent { target: fired, anchor, origin: gaze }),
     is_closed: true,
   }
 }
@@ -48,9 +52,13 @@ pub fn Latch.follow_look(
   }
 
   if edit @spent is some(spent) {
+    if spent.origin is some(origin) and is_far(origin, gaze, settings) { spent.origin = none }
     if @is_closed or is_on(spent.target, cursor, watched, settings) {
       spent.anchor = Anchor { point: gaze }
-      @is_closed = true
+
+      // A new look between this target and another may ask for magnification. Otherwise a target
+      // that fills the screen would lock the user out of the small ones on it.
+      if watched.size <= 1 or spent.origin is not none { @is_closed = true }
     } else if spent.anchor.leave(gaze, time, settings) {
       @spent = none
     }
@@ -60,7 +68,11 @@ pub fn Latch.follow_look(
 // Returns true once the gaze is too far away, or has been away too long, to be just wandering.
 fn Anchor.leave(edit self, gaze: Point, time: Span, settings: Settings) -> Bool {
   @time_away += time
-  @time_away >= settings.dwell or @point.distance_to(gaze) > settings.look_radius + settings.wander
+  @time_away >= settings.dwell or is_far(@point, gaze, settings)
+}
+
+fn is_far(place: Point, gaze: Point, settings: Settings) -> Bool {
+  place.distance_to(gaze) > settings.look_radius + settings.wander
 }
 
 fn is_on(target: Target, cursor: Point, watched: [Target], settings: Settings) -> Bool {
@@ -81,16 +93,26 @@ pub fn Latch.follow_layout(edit self, layout: [Target]) {
 // The claims in dwell.stet are written in terms of these definitions, which are never compiled.
 
 // Whether a steady look here, with these candidates, is on the spot or the target that acted.
+// Once the gaze has been far from where it acted, a look with other candidates too isn't.
 pub spec fn Latch.covers(self, gaze: Point, watched: [Target], settings: Settings) -> Bool {
   (@spot is some(spot) and spot.point.distance_to(gaze) <= settings.look_radius)
-    or (@spent is some(spent) and any target in watched { target.id == spent.target.id })
+    or (@spent is some(spent)
+      and spent.is_among(watched)
+      and (watched.size == 1 or spent.has_stayed_near(gaze, settings)))
 }
 
-// The same, but also for a target in the spent one's exact place, or an empty place near it.
+// The same, but also for an empty place, which may be near the spent target.
 pub spec fn Latch.may_cover(self, gaze: Point, watched: [Target], settings: Settings) -> Bool {
-  @covers(gaze, watched, settings)
-    or (@spent is some(spent)
-      and (watched.size == 0 or any target in watched { target.bounds == spent.target.bounds }))
+  @covers(gaze, watched, settings) or (@spent is not none and watched.size == 0)
+}
+
+spec fn Spent.is_among(self, watched: [Target]) -> Bool {
+  any other in watched { other.id == @target.id or other.bounds == @target.bounds }
+}
+
+spec fn Spent.has_stayed_near(self, gaze: Point, settings: Settings) -> Bool {
+  @origin is some(origin)
+    and not (origin.distance_to(gaze) > settings.look_radius + settings.wander)
 }
 
 // Whether it has all that it should and no more, after this much more of a steady look here.
@@ -115,10 +137,14 @@ pub spec fn Latch.remembers(
 
   keeps_target = match (before.spent, @spent) {
     (none, after) => after is none
-    (some(spent), none) =>
-      spent.anchor.is_left(gaze, time, settings) and not before.covers(gaze, watched, settings)
+    (some(spent), none) => spent.anchor.is_left(gaze, time, settings)
+      and not (before.covers(gaze, watched, settings) or spent.is_among(watched))
     (some(spent), some(after)) => identical(after.target, spent.target)
-      and if @is_closed {
+      and identical(
+        after.origin,
+        if spent.has_stayed_near(gaze, settings) { spent.origin } else { none },
+      )
+      and if @is_closed or spent.is_among(watched) {
         identical(after.anchor, Anchor { point: gaze })
       } else {
         after.anchor.lingers(spent.anchor, gaze, time, settings)
@@ -150,5 +176,6 @@ pub spec fn Latch.is_same_look_as(self, other: Latch) -> Bool {
   @is_closed == other.is_closed
     and identical(@spot, other.spot)
     and identical(@spent?.anchor, other.spent?.anchor)
+    and identical(@spent?.origin, other.spent?.origin)
     and @spent?.target.id == other.spent?.target.id
 }
