@@ -49,6 +49,18 @@ test "a silence from the tracker doesn't count" {
   }
 }
 
+test "a tracker that slows down doesn't leave the cursor and a full ring on the last look" {
+  var user = two_buttons()
+  _ = user.look(50, 50, 700ms)
+  for _ in 0..450 {
+    user.now += 123ms
+    expect user.look(350, 50, 10ms) == []
+  }
+
+  expect user.frame?.cursor == Point(350.0, 50.0) and user.rings() == ""
+  expect user.look(50, 50, 600ms) == []
+}
+
 test "a glance away drains some of the progress" {
   var user = two_buttons()
   _ = user.look(50, 50, 650ms)
