@@ -125,3 +125,24 @@ test "the position shakes far less than the samples do" (seed: u32) {
     }
   }
 }
+
+// Too long for the time between two samples to count, and too short to be more than a blink.
+type Gap = Int where 101 <= it <= 500
+
+test "a look never outlasts a blink while lone samples show the user elsewhere" (
+  gaps: List<(Gap, Bool)>,
+) {
+  var gaze = settled(), away = 0s, has_ended = false
+  for (gap, is_reported) in gaps {
+    away += gap * 1ms
+    if is_reported {
+      lost = Sample { at: 299ms + away, position: none }
+      if gaze.follow(lost, Settings {}).is_interrupted { has_ended = true }
+    }
+
+    seen = Sample { at: 300ms + away, position: there }
+    if gaze.follow(seen, Settings {}).is_interrupted { has_ended = true }
+    expect has_ended == (away > 500ms)
+    expect gaze.position() == if has_ended { there } else { here }
+  }
+}
