@@ -27,7 +27,8 @@
 - A ring starts once a look has settled, so a click takes `settle` plus `dwell`.
 - A position that isn't finite is lost tracking, and so is a silence longer than `longest_gap`.
 - A loss that's longer than `longest_blink` clears all progress and hides the cursor. It doesn't end
-  a drag or rest mode.
+  a drag or rest mode. A lone sample outside the look doesn't end a loss, but one inside it does.
+- Time that isn't tracked drains nothing, so progress can wait through a run of short losses.
 - A target that isn't watched loses attention twice as fast as it gained it.
 - Time spent between neighbors counts toward magnifying them, and never toward activating one.
 - Nothing that appears under a look that has acted can fire until the gaze moves. A target with the

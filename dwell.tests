@@ -32,6 +32,12 @@ test "a blink keeps the progress and adds nothing to it" {
   expect user.look(50, 50, 10ms) == [:click("a")]
 }
 
+test "a blink keeps the progress even if it ends with a stray sample" {
+  var user = two_buttons()
+  expect user.look(50, 50, 410ms) + user.blink(490ms) + user.look(50, 300, 10ms) == []
+  expect user.look(50, 50, 10ms) + user.blink(490ms) == [] and user.rings() == "a 50"
+}
+
 test "a long loss starts the dwell again" {
   var user = two_buttons()
   _ = user.look(50, 50, 700ms)

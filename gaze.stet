@@ -26,7 +26,7 @@ type Cluster { center: Point, samples: F64 = 1.0, support: Duration = 0s }
 pub type Gaze {
   pub readonly previous: Sample? = none,
   pub readonly motion: Motion = :lost,
-  last_seen: Duration? = none,
+  last_seen: Duration? = none,  // A blink is timed from here.
   look: Cluster? = none,
   // The latest samples outside the look, which replace it if they settle.
   landing: Cluster? = none,
@@ -50,7 +50,7 @@ pub fn Gaze.follow(edit self, sample: Sample, settings: Settings) -> Interval {
 
   claim identical(@previous, some(sample))
   claim @last_seen
-    == if is_seen(sample) {
+    == if is_seen(sample) and not (old self).is_lone_stray(sample, settings) {
       some(sample.at)
     } else if result.is_interrupted {
       none
@@ -72,8 +72,10 @@ pub fn Gaze.follow(edit self, sample: Sample, settings: Settings) -> Interval {
   }
 
   was_steady = @motion is :steady
-  @last_seen = sample.at
   stayed = @extend_look(point, tracked, settings)
+
+  // A lone sample outside the look has no time with which to end it, so it mustn't prolong it.
+  if stayed or tracked > 0s or @look is none { @last_seen = sample.at }
   if not stayed { @leave_look(point, tracked, settings) }
   Interval { tracked, steady: if was_steady and stayed { tracked } else { 0s }, is_interrupted }
 }
@@ -157,6 +159,15 @@ pub spec fn seen_between(previous: Sample?, sample: Sample, settings: Settings) 
 // Whether the user was last seen no more than a blink before this sample.
 pub spec fn Gaze.is_within_blink(self, sample: Sample, settings: Settings) -> Bool {
   @last_seen is some(seen) and sample.at - seen <= settings.longest_blink
+}
+
+// Whether this sample comes during a blink or a short silence, and falls outside the look.
+spec fn Gaze.is_lone_stray(self, sample: Sample, settings: Settings) -> Bool {
+  seen_between(@previous, sample, settings) == 0s
+    and @is_within_blink(sample, settings)
+    and @look is some(look)
+    and sample.position is some(point)
+    and look.center.distance_to(point) > settings.look_radius
 }
 
 // Whether this sample comes promptly, and falls within a look that's steady.
