@@ -14,3 +14,24 @@ test "Ada does all that she meant to, and nothing else" {
     "wake",
   ]
 }
+
+fn Person.new() -> Person {
+  var pointer = Pointer()
+  pointer.set_targets(screen)
+  Person { app: App { pointer } }
+}
+
+// Looks away, and then at the line between Undo and Redo, this many percent of the way down it.
+fn Person.look_between(edit self, percent: Int) {
+  undo = @app.pointer.targets.first_where(target => target.id == "undo") else panic("it's gone")
+  aim = Point(undo.bounds.right, undo.bounds.top + undo.bounds.height() * F64(percent) / 100.0)
+  for _ in 0..10 { @report(Point(2000.0, 2000.0)) }
+  for _ in 0..40 { @report(aim) }
+}
+
+test "a second magnification shows the same two buttons" with Console = FakeStdout.new() {
+  var person = Person()
+  person.look_between(50)
+  person.look_between(50)
+  expect person.app.pointer.targets.map(target => target.id) == ["undo", "redo"]
+}
