@@ -35,3 +35,19 @@ test "a second magnification shows the same two buttons" with Console = FakeStdo
   person.look_between(50)
   expect person.app.pointer.targets.map(target => target.id) == ["undo", "redo"]
 }
+
+type Percent = Int where 5 <= it <= 95
+type Depth = List<Percent> where it.size <= 6
+
+test "each magnification enlarges the part of the screen that was looked at" (looks: Depth)
+    with Console = FakeStdout.new() {
+  var person = Person(), shown = Rect(318.0, 60.0, 0.0, 18.0)
+  for percent in looks {
+    person.look_between(percent)
+    request = person.app.magnified else panic("it should be open")
+    meant = Point(318.0, shown.top + shown.height() * F64(percent) / 100.0)
+    expect request.area.center().distance_to(meant) < 0.001
+    expect person.app.pointer.targets.map(target => target.id) == request.between
+    shown = shown.clipped_to(request.area)
+  }
+}
