@@ -591,6 +591,13 @@ test "a drop in a magnified view maps back to the screen" {
   expect cropped.on_screen(Point(400.0, 260.0), view) == Point(120.0, 40.0)
 }
 
+test "a request from inside a magnified view maps back to the screen" {
+  outer = Magnification { between: ["a", "b", "c"], area: Rect(20.0, -30.0, 160.0, 160.0) }
+  inner = Magnification { between: ["a", "b"], area: Rect(260.0, 180.0, 160.0, 160.0) }
+  expect inner.within(outer, Rect(100.0, 100.0, 640.0, 320.0))
+    == Magnification { between: ["a", "b"], area: Rect(60.0, 10.0, 40.0, 80.0) }
+}
+
 test "a confirmed choice moves the offset part of the way, once" {
   var user = two_buttons()
   expect not user.pointer.confirm("a")

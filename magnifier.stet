@@ -45,6 +45,17 @@ pub fn Magnification.on_screen(self, point: Point, view: Rect) -> Point {
   )
 }
 
+// A request that's made inside another's view has its area in that view. This returns the same
+// request with its area on the screen, to use in place of the outer one.
+pub fn Magnification.within(self, outer: Magnification, view: Rect) -> Magnification {
+  require view.has_area()
+
+  first = outer.on_screen(Point(@area.left, @area.top), view)
+  last = outer.on_screen(Point(@area.right, @area.bottom), view)
+  area = Rect { left: first.x, top: first.y, right: last.x, bottom: last.y }
+  Magnification { between: @between, area }
+}
+
 fn Magnification.stretch(self, part: Rect, view: Rect) -> Rect {
   across = view.width() / @area.width()
   down = view.height() / @area.height()

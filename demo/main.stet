@@ -40,7 +40,9 @@ fn App.carry_out(edit self, action: Action) -> Text {
       "drop {drop.item} on {drop.zone} at {rounded(at)}"
     }
     :cancel_drag(id) => "put {id} back"
-    :magnify(request) => {
+    :magnify(asked) => {
+      // The look may have been inside the magnifier, at targets that are still too close.
+      request = magnified.map(outer => asked.within(outer, magnifier_view)) else asked
       @pointer.set_targets(request.layout(screen, magnifier_view))
       @magnified = request
       "magnify {request.between.join(" and ")}"

@@ -41,13 +41,14 @@ type Depth = List<Percent> where it.size <= 6
 
 test "each magnification enlarges the part of the screen that was looked at" (looks: Depth)
     with Console = FakeStdout.new() {
-  var person = Person(), shown = Rect(318.0, 60.0, 0.0, 18.0)
+  line = Rect(318.0, 60.0, 0.0, 18.0)
+  var person = Person(), shown = line
   for percent in looks {
     person.look_between(percent)
     request = person.app.magnified else panic("it should be open")
     meant = Point(318.0, shown.top + shown.height() * F64(percent) / 100.0)
     expect request.area.center().distance_to(meant) < 0.001
     expect person.app.pointer.targets.map(target => target.id) == request.between
-    shown = shown.clipped_to(request.area)
+    shown = line.clipped_to(request.area)
   }
 }
