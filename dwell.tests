@@ -537,6 +537,13 @@ test "searching a zone for a place doesn't drop" {
   expect user.look(500, 100, 1s) == card_dropped_at(500.0, 100.0)
 }
 
+test "two glances near where the last drag ended don't add up to a drop" {
+  var user = carrying_the_card()
+  expect user.look(400, 300, 1s) == card_dropped_at(400.0, 300.0)
+  expect user.look(50, 50, 1s) == [:pick_up("card")]
+  expect user.look(361, 300, 600ms) + user.look(439, 300, 250ms) == []
+}
+
 test "a drag ignores buttons and other items, and outlasts a loss of tracking" {
   var user = carrying_the_card()
   expect user.look(1050, 50, 2s) + user.look(1050, 250, 2s) + user.blink(10s) == []
