@@ -173,6 +173,14 @@ pub fn Pointer.feed(edit self, sample: Sample) -> Frame fails OutOfOrder {
     result.cursor is some(cursor) and @is_still_filling(old self, cursor, seen)
   }
 
+  // A dwell to drop is measured from where it starts, and not from any place before that.
+  claim if succeeds
+      and @mode is :dragging(_)
+      and old @charges.entries.size == 0
+      and @charges.entries.size > 0 {
+    identical(@drop_spot, result.cursor)
+  }
+
   // A blink costs no attention, and a longer loss costs all of it.
   claim if succeeds and seen == 0s {
     if (old @gaze).is_within_blink(sample, @settings) {
