@@ -55,6 +55,7 @@ pub fn Charges.has_reached(self, id: Str, purpose: Purpose, level: Duration) -> 
 pub fn Charges.drain(edit self, watched: [Target], time: Span) {
   claim @grew_by_at_most(old self, 0s)
   claim @is_drained(old self, watched, time)
+  claim @entries.size <= old @entries.size
   claim if time == 0s { @keeps(old self) }
   claim every charge in old @entries {
     if charge.attention > 0s and any target in watched { target.id == charge.id } {

@@ -311,7 +311,13 @@ pub fn Pointer.restart_tracking(edit self) {
 // Charges what a steady look is on, and acts once a charge is full.
 fn Pointer.watch(edit self, position: Point, interval: gaze.Interval) -> List<Action> {
   claim @charges.grew_by_at_most(old @charges, interval.steady)
-  claim if result.size > 0 { (old self).is_earned(result, interval.steady) }
+  claim if result.size > 0 {
+    (old self).is_earned(result, interval.steady)
+      and is_answer_to((old self).watched_from(position), result)
+      and @charges.entries.size == 0
+  }
+
+  claim if @latch.is_closed { @charges.is_drained(old @charges, [], interval.tracked) }
   claim @charges.is_drained(old @charges, (old self).watched_from(position), interval.tracked)
   claim if interval.steady > 0s
       and result.size == 0
@@ -342,7 +348,13 @@ fn Pointer.watch(edit self, position: Point, interval: gaze.Interval) -> List<Ac
 
 // A drop chooses a place as well as a zone, so its dwell has to be spent in one spot.
 fn Pointer.restart_drop_if_moved(edit self, cursor: Point) {
-  if @drop_spot is some(spot) and spot.distance_to(cursor) <= @settings.look_radius { return }
+  is_under_way = @charges.entries.size > 0
+  if is_under_way
+      and @drop_spot is some(spot)
+      and spot.distance_to(cursor) <= @settings.look_radius {
+    return
+  }
+
   @drop_spot = cursor
   @charges = Charges()
 }
