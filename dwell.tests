@@ -648,6 +648,16 @@ test "a long row only teaches the offset across it" {
   expect offset.x == 0.0 and (offset.y + 10.0).abs() < 0.01
 }
 
+test "choosing the lowest of a fan of cards doesn't spoil a perfect tracker's aim" {
+  var user = User([key("low", 0, 140), key("middle", 50, 140), key("top", 100, 140)])
+  for _ in 0..5 {
+    expect user.look(900, 900, 200ms) + user.look(25, 70, 1s) == [:click("low")]
+    expect user.pointer.confirm("low")
+  }
+
+  expect user.pointer.offset() == Point(0.0, 0.0)
+}
+
 test "changing the offset doesn't count as looking away" {
   var user = User([tile("a", 0, 0)], Settings { learning_rate: 1.0 })
   expect user.look(10, 10, 1s) == [:click("a")] and user.pointer.confirm("a")
