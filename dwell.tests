@@ -658,6 +658,28 @@ test "choosing the lowest of a fan of cards doesn't spoil a perfect tracker's ai
   expect user.pointer.offset() == Point(0.0, 0.0)
 }
 
+type Strip = Int where 30 <= it <= 200
+type Edge = left | top | right | bottom
+
+test "a perfect tracker stays accurate, however much of the chosen target shows" (
+  shown: Strip,
+  edge: Edge,
+) {
+  shift = F64(shown)
+  middle = min(shift, 140.0) / 2.0
+  (cover, aim) = match edge {
+    :left => (Rect(shift, 0.0, 140.0, 140.0), Point(middle, 70.0))
+    :top => (Rect(0.0, shift, 140.0, 140.0), Point(70.0, middle))
+    :right => (Rect(-shift, 0.0, 140.0, 140.0), Point(140.0 - middle, 70.0))
+    :bottom => (Rect(0.0, -shift, 140.0, 140.0), Point(70.0, 140.0 - middle))
+  }
+
+  layout: List<Target> = [key("card", 0, 140), Target { id: "cover", bounds: cover }]
+  var user = User(layout, Settings { learning_rate: 1.0 })
+  expect user.hold(aim, 1s) == [:click("card")] and user.pointer.confirm("card")
+  expect user.pointer.offset().distance_to(Point(0.0, 0.0)) <= 5.0
+}
+
 test "changing the offset doesn't count as looking away" {
   var user = User([tile("a", 0, 0)], Settings { learning_rate: 1.0 })
   expect user.look(10, 10, 1s) == [:click("a")] and user.pointer.confirm("a")
