@@ -42,4 +42,5 @@
 - A drag goes on if its item leaves the layout.
 - A target keeps its progress through a new layout if its id and role stay the same.
 - Only the latest choice can be confirmed, and only once. Along a side that's longer than
-  `largest_guide`, it teaches nothing.
+  `largest_guide`, it teaches nothing. Nor does a target that a later live one overlaps by more than
+  `separation` both ways, though `confirm` still returns true.

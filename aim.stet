@@ -41,6 +41,20 @@ pub fn candidates(layout: [Target], mode: Mode, point: Point, settings: Settings
   visible
 }
 
+// Whether a later live target hides part of this one. A sliver, such as a shared border, doesn't
+// count.
+pub fn is_partly_covered(target: Target, layout: [Target], mode: Mode, settings: Settings) -> Bool {
+  for upper in reverse layout {
+    if upper.id == target.id { break }
+    hidden = target.bounds.clipped_to(upper.bounds)
+    if upper.is_live(mode) and min(hidden.width(), hidden.height()) > settings.separation {
+      return true
+    }
+  }
+
+  false
+}
+
 fn nearest_distance(layout: [Target], mode: Mode, point: Point) -> F64 {
   claim every first in layout {
     if is_nearest(first, layout, mode, point) { identical(result, first.bounds.distance_to(point)) }

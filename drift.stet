@@ -4,7 +4,7 @@ import ./targets { Target }
 import ./tuning { Settings }
 
 // A target that was chosen, and where the tracker placed that look, before any correction.
-type Choice { target: Target, gaze: Point }
+type Choice { target: Target, gaze: Point, is_partly_covered: Bool }
 
 pub type Drift { pub readonly offset: Point = Point(0.0, 0.0), unconfirmed: Choice? = none }
 
@@ -12,8 +12,8 @@ pub fn Drift.new() -> Drift { Drift {} }
 
 pub fn Drift.correct(self, gaze: Point) -> Point { Point(gaze.x + @offset.x, gaze.y + @offset.y) }
 
-pub fn Drift.note_choice(edit self, take target: Target, gaze: Point) {
-  @unconfirmed = Choice { target, gaze }
+pub fn Drift.note_choice(edit self, take target: Target, gaze: Point, is_partly_covered: Bool) {
+  @unconfirmed = Choice { target, gaze, is_partly_covered }
 }
 
 // Learns from the latest choice, if it was of this target and hasn't been confirmed already.
@@ -21,12 +21,15 @@ pub fn Drift.confirm(edit self, id: Str, settings: Settings) -> Bool {
   choice = @unconfirmed else return false
   if choice.target.id != id { return false }
 
-  bounds = choice.target.bounds
-  center = bounds.center()
-  @offset = Point(
-    learned(@offset.x, center.x - choice.gaze.x, bounds.width(), settings),
-    learned(@offset.y, center.y - choice.gaze.y, bounds.height(), settings),
-  )
+  // The user aims at what shows, so a partly covered target's center says nothing about the aim.
+  if not choice.is_partly_covered {
+    bounds = choice.target.bounds
+    center = bounds.center()
+    @offset = Point(
+      learned(@offset.x, center.x - choice.gaze.x, bounds.width(), settings),
+      learned(@offset.y, center.y - choice.gaze.y, bounds.height(), settings),
+    )
+  }
 
   @unconfirmed = none
   true

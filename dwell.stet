@@ -338,7 +338,7 @@ fn Pointer.watch(edit self, position: Point, interval: gaze.Interval) -> List<Ac
   @charges = Charges()
   if watched is [target] {
     @latch = Latch.closed_at(position, target)
-    @drift.note_choice(target, position)
+    @drift.note_choice(target, position, aim.is_partly_covered(target, @targets, @mode, @settings))
     return @activate(target, cursor)
   }
 

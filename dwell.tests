@@ -658,6 +658,22 @@ test "choosing the lowest of a fan of cards doesn't spoil a perfect tracker's ai
   expect user.pointer.offset() == Point(0.0, 0.0)
 }
 
+// Whether a confirmed choice teaches the offset, with another target over this much of its width.
+fn teaches_under(overlap: Int, role: Role, is_on_top: Bool) -> Bool {
+  chosen = tile("a", 0, 0)
+  other = Target { ..tile("other", 100 - overlap, 0), role }
+  var user = User(if is_on_top { [chosen, other] } else { [other, chosen] })
+  expect user.look(30, 50, 1s) == [:click("a")] and user.pointer.confirm("a")
+  user.pointer.offset() != Point(0.0, 0.0)
+}
+
+test teaches_under {
+  10, :button, true    => true
+  11, :button, true    => false
+  50, :button, false   => true
+  50, :drop_zone, true => true
+}
+
 type Strip = Int where 30 <= it <= 200
 type Edge = left | top | right | bottom
 
