@@ -317,6 +317,13 @@ fn Pointer.watch(edit self, position: Point, interval: gaze.Interval) -> List<Ac
       and @charges.entries.size == 0
   }
 
+  claim (old self).respects_latch(
+    position,
+    (old @drift).correct(position),
+    interval.steady,
+    result,
+    @latch,
+  )
   claim if @latch.is_closed { @charges.is_drained(old @charges, [], interval.tracked) }
   claim @charges.is_drained(old @charges, (old self).watched_from(position), interval.tracked)
   claim if interval.steady > 0s
