@@ -11,6 +11,17 @@
 - **Should a small neighbor be clickable straight after a click?** It isn't, if the look at it is
   within `look_radius` of that click. A stare wanders that far, so allowing it would click neighbors
   that nobody chose. Rule 1 wins over rule 5 there, and the user has to glance away first.
+- **Should a target that appears under a stare need more than a slip to fire?** It charges whenever
+  the gaze is over 40 pixels from the last action, just as the next key does, so a long stare often
+  fires it (README.md has the rates). Asking for 80 pixels would be safer, but would also block a
+  menu item that opens beside its button.
+- **How does the user leave a target that fills the screen?** They can't, unless the tracker follows
+  them off the screen or there's another target to look at. So a second "look anywhere to go on"
+  page never fires. The alternative is to let a long closing of the eyes end a look.
+- **Should progress outlast a tracker that only gives lone samples?** It does, if they fall inside
+  the current look or there's no look, since untracked time drains nothing. So a target that was
+  left almost full just before the tracker faltered can fire on a short glance much later. The
+  alternative is to clear all progress after `longest_blink` with no tracked time.
 - **Who confirms a choice?** The caller does, since only it knows whether a click was kept or
   undone. Learning from every click would reinforce the wrong ones.
 
@@ -28,7 +39,6 @@
 - A position that isn't finite is lost tracking, and so is a silence longer than `longest_gap`.
 - A loss that's longer than `longest_blink` clears all progress and hides the cursor. It doesn't end
   a drag or rest mode. A lone sample outside the look doesn't end a loss, but one inside it does.
-- Time that isn't tracked drains nothing, so progress can wait through a run of short losses.
 - A target that isn't watched loses attention twice as fast as it gained it.
 - Time spent between neighbors counts toward magnifying them, and never toward activating one.
 - Nothing that appears under a look that has acted can fire until the gaze moves. A target with the
@@ -38,7 +48,10 @@
 - The next target starts to charge as soon as the gaze is off the one that fired. If the gaze slips
   back, the look is spent again, and every target loses attention.
 - A target that isn't live in the current mode neither rivals nor covers one that is.
-- The dwell to drop has to be spent in one spot, so searching a large zone doesn't drop.
+- A target only counts as covered where a single later one covers it. A panel that two buttons hide
+  between them can still be a rival, and be named in a request for magnification.
+- The dwell to drop has to be spent within `look_radius` of where it started, so searching a large
+  zone doesn't drop.
 - A drag goes on if its item leaves the layout.
 - A target keeps its progress through a new layout if its id and role stay the same.
 - Only the latest choice can be confirmed, and only once. Along a side that's longer than
