@@ -291,6 +291,69 @@ test "the slips of a stare don't add up to a click on a large target that appear
   }
 }
 
+// Looks until something happens, for at most this long. Returns the actions and their time.
+fn User.next_action(edit self, x: Int, y: Int, limit: Duration) -> (List<Action>, Duration) {
+  for _ in 0..limit / 10ms {
+    actions = @look(x, y, 10ms)
+    if not actions.is_empty() { return (actions, @now) }
+  }
+
+  ([], @now)
+}
+
+fn square(id: Str, corner: Int, side: Int) -> Target {
+  Target { id, bounds: Rect(F64(corner), F64(corner), F64(side), F64(side)) }
+}
+
+// Clicks Next at (150, 150), and goes on staring while a large Erase replaces it.
+fn staring_at_erase() -> User {
+  var user = User([square("next", 120, 60)])
+  expect user.next_action(150, 150, 1s) == ([:click("next")], 710ms)
+  expect user.look(150, 150, 290ms) == []
+  user.pointer.set_targets([square("erase", 0, 300)])
+  user
+}
+
+test "a target that appears under a stare is held until the gaze has clearly left" {
+  var user = staring_at_erase()
+  expect user.look(200, 150, 5s) == [] and user.frame?.is_spent == true and user.rings() == ""
+  expect user.look(150, 280, 200ms) == []
+  expect user.next_action(200, 150, 1s) == ([:click("erase")], 6820ms)
+}
+
+test "a hold ends more than 80 pixels from the action, even within the target" {
+  var near = staring_at_erase(), far = staring_at_erase()
+  expect near.look(230, 150, 5s) == []
+  expect far.next_action(231, 150, 5s) == ([:click("erase")], 1710ms)
+}
+
+test "a menu item that opens beside its button isn't held" {
+  menu = square("menu", 120, 60)
+  var user = User([menu])
+  expect user.look(150, 150, 1s) == [:click("menu")]
+  user.pointer.set_targets([menu, Target { id: "item", bounds: Rect(180.0, 120.0, 200.0, 60.0) }])
+  expect user.next_action(210, 150, 1s) == ([:click("item")], 1710ms)
+}
+
+test "an item that was just picked up isn't dropped in the zone around it" {
+  var user = User([
+    Target { ..square("board", 0, 600), role: :drop_zone },
+    Target { ..square("pin", 135, 30), role: :draggable },
+  ])
+
+  expect user.look(150, 150, 1s) == [:pick_up("pin")]
+  expect user.look(210, 150, 5s) + user.look(400, 150, 200ms) == []
+  drop = Drop { item: "pin", zone: "board", at: Point(210.0, 150.0) }
+  expect user.next_action(210, 150, 1s) == ([:drop(drop)], 6910ms)
+}
+
+test "the page that was already under a clicked button is held" {
+  var user = User([square("page", 0, 600), square("ok", 120, 60)])
+  expect user.look(150, 150, 1s) == [:click("ok")]
+  expect user.look(210, 150, 5s) == []
+  expect user.next_action(400, 150, 1s) == ([:click("page")], 6710ms)
+}
+
 // Clicks one of two touching buttons, and then stares at the center of the other.
 fn clicks_the_next_button(side: Int, look_radius: Distance) -> Bool {
   var user = User([key("a", 0, side), key("b", side, side)], Settings { look_radius })
