@@ -1,5 +1,5 @@
 // Runs generated sessions, and watches them from outside for what would harm a user.
-import dwell { Action, Point, Pointer, Rect, Role, Sample, Settings, Target }
+import dwell { Action, Frame, Point, Pointer, Rect, Role, Sample, Settings, Target }
 import random
 
 // A grid of few places makes targets touch and overlap, and looks land on them and between them.
@@ -42,6 +42,23 @@ const first_layout: List<Placement> = [
   (2, 4, :drop_zone),
 ]
 
+// Where the user acted, with and without the aiming correction.
+data Place { cursor: Point, gaze: Point }
+
+fn Place.is_over(self, bounds: Rect) -> Bool {
+  bounds.left <= @cursor.x <= bounds.right and bounds.top <= @cursor.y <= bounds.bottom
+}
+
+// Whether a dwell on this target could have returned these actions.
+fn could_cause(target: Target, actions: [Action]) -> Bool {
+  match actions {
+    [:click(id)] | [:pick_up(id)] | [:cancel_drag(id)] => target.id == id
+    [:drop(drop)] => target.id == drop.zone
+    [:wake] => target.role is :wake
+    else => target.role is :rest
+  }
+}
+
 // It works out what it knows from the samples and the actions alone.
 type Session {
   pointer: Pointer,
@@ -52,6 +69,7 @@ type Session {
   is_resting: Bool = false,
   carried: Text? = none,
   latest_click: Text = "",
+  acted_at: Place? = none,  // It's none once the gaze has clearly left.
   activations: Int = 0,
 }
 
@@ -68,6 +86,10 @@ fn Session.look(edit self, column: Cell, row: Cell, tenths: Tenths) {
     y = F64(row) * 60.0 + (@rng.float() - 0.5) * 28.0
     @report(Point(x, y))
   }
+}
+
+fn Session.fixate(edit self, point: Point, tenths: Tenths) {
+  for _ in 0..tenths * 5 { @report(point) }
 }
 
 // Holds perfectly still for two seconds, and returns the actions.
@@ -88,12 +110,31 @@ fn Session.report(edit self, position: Point?) {
 
   frame = @pointer.feed(Sample { at: @now, position })
   expect frame.rings.all(ring => 0.0 < ring.progress < 1.0)
+  @check_place(frame)
   if frame.actions.is_empty() { return }
 
   expect @was_seen and @seen_since_action >= (if @is_resting { 1500ms } else { 600ms })
   @seen_since_action = 0s
   @activations += 1
   @carry_out(frame.actions)
+}
+
+// Nothing that lies under the last action may fire until the gaze has clearly left that place.
+fn Session.check_place(edit self, frame: Frame) {
+  cursor = frame.cursor else return
+  gaze = Point(cursor.x - @pointer.offset().x, cursor.y - @pointer.offset().y)
+  if frame.motion is :steady and @acted_at is some(place) and place.gaze.distance_to(gaze) > 80.0 {
+    @acted_at = none
+  }
+
+  if frame.actions.is_empty() { return }
+  if @acted_at is some(place) and frame.actions is not [:magnify(_)] {
+    expect @pointer.targets.any(
+      target => could_cause(target, frame.actions) and not place.is_over(target.bounds)
+    )
+  }
+
+  @acted_at = Place { cursor, gaze }
 }
 
 fn Session.carry_out(edit self, actions: [Action]) {
@@ -160,6 +201,46 @@ test "a gaze that stays in one place acts at most once, whatever else happens" (
   }
 
   expect session.activations <= 1
+}
+
+// A pile of targets that fill the screen, so that one is live in every mode.
+fn pages(top: Role) -> List<Target> {
+  roles: List<Role> = [:button, :drop_zone, :wake]
+  (roles.filter(role => role != top) + [top]).map(role => {
+    Target { id: role.name, bounds: Rect(-1000.0, -1000.0, 2000.0, 2000.0), role }
+  })
+}
+
+// A stare that's this far off on both axes is still within 80 pixels.
+type Slip = Int where -56 <= it <= 56
+
+test "after any action, what lies under it waits until the gaze has clearly left, and then fires" (
+  opening: List<(Cell, Cell)>,
+  top: Role,
+  slips: List<(Slip, Slip, Tenths, List<Event>)>,
+) {
+  var session = Session(0), spot = Point(0.0, 0.0)
+  session.fixate(spot, 20)
+  for (column, row) in opening {
+    point = Point(F64(column) * 60.0, F64(row) * 60.0)
+    before = session.activations
+    session.fixate(point, 20)
+    if session.activations > before { spot = point }
+  }
+
+  // The opening may have ended with a look elsewhere, which leaves nothing to wait for.
+  if session.acted_at is none { return }
+  opened = session.activations
+  for (across, down, tenths, events) in slips {
+    session.pointer.set_targets(pages(top))
+    session.fixate(Point(spot.x + F64(across), spot.y + F64(down)), tenths)
+    for event in events { session.undergo(event) }
+  }
+
+  expect session.activations == opened
+  session.pointer.set_targets(pages(top))
+  session.fixate(Point(spot.x + 200.0, spot.y), 20)
+  expect session.activations == opened + 1
 }
 
 // Looks at two places that are this many cells apart are clearly different looks.
