@@ -11,10 +11,6 @@
 - **Should a small neighbor be clickable straight after a click?** It isn't, if the look at it is
   within `look_radius` of that click. A stare wanders that far, so allowing it would click neighbors
   that nobody chose. Rule 1 wins over rule 5 there, and the user has to glance away first.
-- **Should a target that appears under a stare need more than a slip to fire?** It charges whenever
-  the gaze is over 40 pixels from the last action, just as the next key does, so a long stare often
-  fires it (README.md has the rates). Asking for 80 pixels would be safer, but would also block a
-  menu item that opens beside its button.
 - **How does the user leave a target that fills the screen?** They can't, unless the tracker follows
   them off the screen or there's another target to look at. So a second "look anywhere to go on"
   page never fires. The alternative is to let a long closing of the eyes end a look.
@@ -33,6 +29,8 @@
 5. A blink doesn't cost me my progress, and a steady look does click.
 6. Whatever I pick up is dropped or put back exactly once.
 7. The aiming correction stays small, and only my confirmed choices teach it.
+8. Nothing that lies under the place where I last acted fires until my gaze has clearly left that
+   place.
 
 ## Other rules that a user would notice
 - A ring starts once a look has settled, so a click takes `settle` plus `dwell`.
@@ -41,8 +39,16 @@
   a drag or rest mode. A lone sample outside the look doesn't end a loss, but one inside it does.
 - A target that isn't watched loses attention twice as fast as it gained it.
 - Time spent between neighbors counts toward magnifying them, and never toward activating one.
-- Nothing that appears under a look that has acted can fire until the gaze moves. A target with the
-  same id or the same bounds as the one that fired needs a look away from it altogether.
+- After a dwell acts, even by asking for magnification, a target is *held* while its bounds contain
+  the point where the cursor then was. Edges count, and so does every role, whether the target was
+  there already, or appears or moves there later.
+- A held target can't fire, and a look at it alone is spent. It still rivals its neighbors, so a
+  look between them can ask for magnification.
+- The hold ends when a steady gaze has been more than `look_radius` plus `wander` (80 pixels) from
+  where it was at the action, even within the target. The next action by dwell replaces it. Time,
+  lost tracking and the caller's own calls don't end it.
+- A target with the same id or the same bounds as the one that fired needs a look away from it
+  altogether. A look at another target counts, even if that one is held.
 - Once the gaze has been more than 80 pixels from where a target fired, even without leaving it, a
   look between that target and another asks for magnification. Either can then be chosen.
 - The next target starts to charge as soon as the gaze is off the one that fired. If the gaze slips

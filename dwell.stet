@@ -11,7 +11,7 @@ import ./charges { Charge, Charges }
 import ./drift { Drift }
 import ./gaze { Gaze }
 import ./geometry
-import ./latch { Anchor, Latch }
+import ./latch { Anchor, Hold, Latch }
 import ./magnifier
 import ./targets
 import ./tuning
@@ -229,9 +229,16 @@ pub fn Pointer.feed(edit self, sample: Sample) -> Frame fails OutOfOrder {
 
   claim if @gaze.motion is not :steady { identical(@latch, old @latch) }
 
-  // A look at the spot that acted, or at just that target, does nothing while they're remembered.
-  // Short of a new action, they're only forgotten once the gaze has clearly left them. A look at
-  // any other target isn't spent, and one that's far enough away makes the latch forget.
+  // Whatever fires, it doesn't lie under the last action, unless the gaze has clearly left there.
+  claim if succeeds and result.actions.size > 0 and result.actions is not [:magnify(_)] {
+    @gaze.position() is some(position) and any target in @targets {
+      is_for(result.actions, target) and not (old @latch).holds(target, position, @settings)
+    }
+  }
+
+  // A look at the spot that acted, or at just that target or a held one, does nothing while they're
+  // remembered. Short of a new action, they're only forgotten once the gaze has clearly left them.
+  // A look at any other target isn't spent, and one that's far enough away makes the latch forget.
   claim if succeeds and result.motion is :steady {
     @gaze.position() is some(position)
       and result.cursor is some(cursor)
@@ -344,12 +351,12 @@ fn Pointer.watch(edit self, position: Point, interval: gaze.Interval) -> List<Ac
 
   @charges = Charges()
   if watched is [target] {
-    @latch = Latch.closed_at(position, target)
+    @latch = Latch.closed_at(position, cursor, target)
     @drift.note_choice(target, position, aim.is_partly_covered(target, @targets, @mode, @settings))
     return @activate(target, cursor)
   }
 
-  @latch = Latch.closed_at(position, none)
+  @latch = Latch.closed_at(position, cursor, none)
   [:magnify(magnifier.request(watched, cursor, @settings))]
 }
 
@@ -499,11 +506,11 @@ spec fn Pointer.has_latched(self, actions: [Action]) -> Bool {
   @latch.is_closed
     and @gaze.position() is some(position)
     and identical(@latch.spot, some(Anchor { point: position }))
+    and identical(@latch.hold, some(Hold { cursor: @drift.correct(position), gaze: position }))
     and (actions is [:magnify(_)]
       or (@latch.spent is some(spent)
         and is_for(actions, spent.target)
-        and identical(spent.anchor, Anchor { point: position })
-        and identical(spent.origin, some(position))))
+        and identical(spent.anchor, Anchor { point: position })))
 }
 
 spec fn Pointer.respects_latch(

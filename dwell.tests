@@ -227,22 +227,30 @@ fn key(id: Str, x: Int, side: Int) -> Target {
   Target { id, bounds: Rect(F64(x), 0.0, F64(side), F64(side)) }
 }
 
-// Clicks at (30, 30), glances this far to the right, and comes back. A glance settles in 110 ms.
-fn clicks_again_after(distance: Int, glance: Duration) -> Bool {
+// Clicks at (30, y), glances this far to the right, and comes back. A glance settles in 110 ms.
+// A y of 30 is on the target's edge, which holds it, and 31 is just outside.
+fn clicks_again_after(y: Int, distance: Int, glance: Duration) -> Bool {
   var user = User([key("a", 15, 30)])
-  expect user.look(30, 30, 1s) == [:click("a")]
-  expect user.look(30 + distance, 30, glance) == []
-  user.look(30, 30, 3s) == [:click("a")]
+  expect user.look(30, y, 1s) == [:click("a")]
+  expect user.look(30 + distance, y, glance) == []
+  user.look(30, y, 3s) == [:click("a")]
 }
 
 test clicks_again_after {
-  45, 5s    => false
-  46, 700ms => false
-  46, 710ms => true
-  80, 700ms => false
-  80, 710ms => true
-  81, 100ms => false
-  81, 110ms => true
+  30, 45, 5s    => false
+  30, 46, 700ms => false
+  30, 46, 710ms => false
+  30, 80, 700ms => false
+  30, 80, 710ms => false
+  30, 81, 100ms => false
+  30, 81, 110ms => true
+  31, 44, 5s    => false
+  31, 46, 700ms => false
+  31, 46, 710ms => true
+  31, 80, 700ms => false
+  31, 80, 710ms => true
+  31, 81, 100ms => false
+  31, 81, 110ms => true
 }
 
 test "a stare that slips onto the next key and back, however often, doesn't click again" {
@@ -352,6 +360,80 @@ test "the page that was already under a clicked button is held" {
   expect user.look(150, 150, 1s) == [:click("ok")]
   expect user.look(210, 150, 5s) == []
   expect user.next_action(400, 150, 1s) == ([:click("page")], 6710ms)
+}
+
+// Whether a target with these edges is held, for a look this far from a click at (150, 150).
+fn is_held(left: F64, top: F64, right: F64, bottom: F64, across: Int, down: Int) -> Bool {
+  var user = staring_at_erase()
+  user.pointer.set_targets([Target { id: "new", bounds: Rect { left, top, right, bottom } }])
+  user.look(150 + across, 150 + down, 2s) == []
+}
+
+test is_held {
+  150.0, 0.0, 300.0, 300.0, 60, 0 => true
+  150.5, 0.0, 300.0, 300.0, 60, 0 => false
+  0.0, 150.0, 300.0, 300.0, 0, 60 => true
+  0.0, 150.5, 300.0, 300.0, 0, 60 => false
+  0.0, 0.0, 150.0, 300.0, -60, 0  => true
+  0.0, 0.0, 149.5, 300.0, -60, 0  => false
+  0.0, 0.0, 300.0, 150.0, 0, -60  => true
+  0.0, 0.0, 300.0, 149.5, 0, -60  => false
+}
+
+test "a target is only held while it lies under the action" {
+  var user = staring_at_erase()
+  beside = Target { id: "erase", bounds: Rect(180.0, 0.0, 300.0, 300.0) }
+  user.pointer.set_targets([beside])
+  expect user.look(210, 150, 700ms) == [] and user.rings() == "erase 98"
+  user.pointer.set_targets([square("erase", 0, 300)])
+  expect user.look(210, 150, 5s) == [] and user.rings() == ""
+  user.pointer.set_targets([beside])
+  expect user.look(210, 150, 1s) == [:click("erase")]
+}
+
+test "no wait, loss, restart, rest or burst of noise ends a hold" {
+  var user = staring_at_erase()
+  match each(0..6) {
+    0 => _ = user.look(200, 150, 10m)
+    1 => _ = user.blink(5s)
+    2 => user.pointer.restart_tracking()
+    3 => _ = user.pointer.rest() + user.pointer.wake()
+    4 => _ = user.look(500, 150, 90ms)
+    else => for step in 0..50 { _ = user.look(400 + step * 50, 700, 10ms) }
+  }
+
+  expect user.look(200, 150, 3s) + user.look(150, 150, 3s) == []
+}
+
+test "the next action replaces a hold with its own" {
+  var user = staring_at_erase()
+  left = Target { id: "left", bounds: Rect(0.0, 0.0, 160.0, 300.0) }
+  user.pointer.set_targets([left, Target { id: "item", bounds: Rect(180.0, 120.0, 60.0, 60.0) }])
+  expect user.look(210, 150, 1s) == [:click("item")]
+  user.pointer.set_targets([left, Target { id: "right", bounds: Rect(180.0, 0.0, 300.0, 300.0) }])
+  expect user.look(270, 150, 3s) == []
+  expect user.look(150, 150, 1s) == [:click("left")]
+}
+
+test "asking for magnification holds what appears under it" {
+  var user = User([tile("a", 0, 0), tile("b", 100, 0)])
+  expect user.look(100, 50, 1s) is [:magnify(_)]
+  user.pointer.set_targets([square("a", 0, 300)])
+  expect user.look(160, 50, 5s) == []
+  expect user.look(210, 50, 710ms) == [:click("a")]
+}
+
+test "a look between a held target and another still asks for magnification" {
+  var user = staring_at_erase()
+  user.pointer.set_targets([square("erase", 0, 210), tile("other", 210, 100)])
+  (actions, at) = user.next_action(210, 150, 5s)
+  expect actions is [:magnify(request)] and request.between == ["erase", "other"] and at == 1710ms
+}
+
+test "a look at a held target counts as a look away from the one that fired" {
+  var user = User([square("page", 0, 600), square("ok", 120, 60)])
+  expect user.look(150, 150, 1s) + user.look(210, 150, 1s) == [:click("ok")]
+  expect user.look(255, 150, 110ms) + user.look(150, 150, 710ms) == [:click("ok")]
 }
 
 // Clicks one of two touching buttons, and then stares at the center of the other.
@@ -830,4 +912,15 @@ test "a corrected look that's still within reach of a vanished target hasn't lef
   expect user.look(-60, 150, 1s) == []
   user.pointer.set_targets([key("a", 0, 300)])
   expect user.look(-60, 150, 2s) == []
+}
+
+test "a hold is on what lay under the corrected cursor, and outlasts the correction" {
+  var user = corrected()
+  user.pointer.set_targets([square("next", 120, 60)])
+  expect user.look(120, 170, 1s) == [:click("next")]
+  user.pointer.set_targets([Target { id: "erase", bounds: Rect(140.0, 0.0, 300.0, 160.0) }])
+  expect user.look(200, 170, 3s) == []
+  user.pointer.forget_offset()
+  expect user.look(200, 170, 3s) == []
+  expect user.look(250, 150, 1s) == [:click("erase")]
 }

@@ -51,6 +51,11 @@ pub fn Rect.nearest_to(self, point: Point) -> Point {
 // It's zero for a point inside the rectangle.
 pub fn Rect.distance_to(self, point: Point) -> F64 { point.distance_to(@nearest_to(point)) }
 
+// A point on an edge counts.
+pub fn Rect.has(self, point: Point) -> Bool {
+  @left <= point.x <= @right and @top <= point.y <= @bottom
+}
+
 pub fn Rect.contains(self, other: Rect) -> Bool {
   @left <= other.left and @top <= other.top and other.right <= @right and other.bottom <= @bottom
 }

@@ -2,7 +2,8 @@
 //
 // A stare wanders, and now and then it slips off what it's on. So the latch opens as soon as the
 // gaze is off, which lets the next target start to charge, but closes again if the gaze comes back
-// before it has clearly left.
+// before it has clearly left. What lies under the action gets no such head start, and is held until
+// then.
 import ./geometry { Point }
 import ./targets { Target }
 import ./tuning { Settings, Span }
@@ -15,19 +16,28 @@ pub data Anchor { point: Point, time_away: Span = 0s }
 pub data Spent {
   target: Target,
   anchor: Anchor,  // The last place where the gaze was on it.
-  origin: Point?,  // Where the gaze was when it fired, until the gaze has been far from there.
 }
+
+// Where the cursor and the uncorrected gaze were at the last action. No target under that cursor
+// can fire until the gaze has been far from there, however long that takes.
+pub data Hold { cursor: Point, gaze: Point }
 
 // The spot protects whatever appears under a still gaze, and the target protects a large one that
 // the gaze wanders over. Each is forgotten once the user has clearly left it.
-pub data Latch { spot: Anchor? = none, spent: Spent? = none, is_closed: Bool = false }
+pub data Latch {
+  spot: Anchor? = none,
+  spent: Spent? = none,
+  hold: Hold? = none,
+  is_closed: Bool = false,
+}
 
 // A look that asked for magnification has no target.
-pub fn Latch.closed_at(gaze: Point, target: Target?) -> Latch {
+pub fn Latch.closed_at(gaze: Point, cursor: Point, target: Target?) -> Latch {
   anchor = Anchor { point: gaze }
   Latch {
     spot: anchor,
-    spent: target.map(fired => Spent { target: fired, anchor, origin: gaze }),
+    spent: target.map(fired => Spent { target: fired, anchor }),
+    hold: Hold { cursor, gaze },
     is_closed: true,
   }
 }
@@ -41,6 +51,8 @@ pub fn Latch.follow_look(
   time: Span,
   settings: Settings,
 ) {
+  if @hold is some(hold) and is_far(hold.gaze, gaze, settings) { @hold = none }
+
   @is_closed = false
   if edit @spot is some(spot) {
     if spot.point.distance_to(gaze) <= settings.look_radius {
@@ -52,16 +64,20 @@ pub fn Latch.follow_look(
   }
 
   if edit @spent is some(spent) {
-    if spent.origin is some(origin) and is_far(origin, gaze, settings) { spent.origin = none }
     if @is_closed or is_on(spent.target, cursor, watched, settings) {
       spent.anchor = Anchor { point: gaze }
 
       // A new look between this target and another may ask for magnification. Otherwise a target
       // that fills the screen would lock the user out of the small ones on it.
-      if watched.size <= 1 or spent.origin is not none { @is_closed = true }
+      if watched.size <= 1 or @hold is not none { @is_closed = true }
     } else if spent.anchor.leave(gaze, time, settings) {
       @spent = none
     }
+  }
+
+  // This comes last, since a look at a held target still counts as leaving the one that fired.
+  if @hold is some(hold) and watched is [only] and only.bounds.has(hold.cursor) {
+    @is_closed = true
   }
 }
 
@@ -92,13 +108,15 @@ pub fn Latch.follow_layout(edit self, layout: [Target]) {
 
 // The claims in dwell.stet are written in terms of these definitions, which are never compiled.
 
-// Whether a steady look here, with these candidates, is on the spot or the target that acted.
-// Once the gaze has been far from where it acted, a look with other candidates too isn't.
+// Whether a steady look here, with these candidates, is on the spot or the target that acted, or
+// on just a held target. Once the gaze has been far from where it acted, a look at that target
+// with other candidates too isn't.
 pub spec fn Latch.covers(self, gaze: Point, watched: [Target], settings: Settings) -> Bool {
-  (@spot is some(spot) and spot.point.distance_to(gaze) <= settings.look_radius)
+  @is_on_spot(gaze, settings)
     or (@spent is some(spent)
       and spent.is_among(watched)
-      and (watched.size == 1 or spent.has_stayed_near(gaze, settings)))
+      and (watched.size == 1 or @has_stayed_near(gaze, settings)))
+    or (watched is [only] and @holds(only, gaze, settings))
 }
 
 // The same, but also for an empty place, which may be near the spent target.
@@ -106,13 +124,24 @@ pub spec fn Latch.may_cover(self, gaze: Point, watched: [Target], settings: Sett
   @covers(gaze, watched, settings) or (@spent is not none and watched.size == 0)
 }
 
+// Whether the target lies under the last action, which a steady look here hasn't clearly left.
+pub spec fn Latch.holds(self, target: Target, gaze: Point, settings: Settings) -> Bool {
+  @has_stayed_near(gaze, settings)
+    and @hold is some(hold)
+    and target.bounds.left <= hold.cursor.x <= target.bounds.right
+    and target.bounds.top <= hold.cursor.y <= target.bounds.bottom
+}
+
 spec fn Spent.is_among(self, watched: [Target]) -> Bool {
   any other in watched { other.id == @target.id or other.bounds == @target.bounds }
 }
 
-spec fn Spent.has_stayed_near(self, gaze: Point, settings: Settings) -> Bool {
-  @origin is some(origin)
-    and not (origin.distance_to(gaze) > settings.look_radius + settings.wander)
+spec fn Latch.is_on_spot(self, gaze: Point, settings: Settings) -> Bool {
+  @spot is some(spot) and spot.point.distance_to(gaze) <= settings.look_radius
+}
+
+spec fn Latch.has_stayed_near(self, gaze: Point, settings: Settings) -> Bool {
+  @hold is some(hold) and not (hold.gaze.distance_to(gaze) > settings.look_radius + settings.wander)
 }
 
 // Whether it has all that it should and no more, after this much more of a steady look here.
@@ -138,20 +167,23 @@ pub spec fn Latch.remembers(
   keeps_target = match (before.spent, @spent) {
     (none, after) => after is none
     (some(spent), none) => spent.anchor.is_left(gaze, time, settings)
-      and not (before.covers(gaze, watched, settings) or spent.is_among(watched))
-    (some(spent), some(after)) => identical(after.target, spent.target)
-      and identical(
-        after.origin,
-        if spent.has_stayed_near(gaze, settings) { spent.origin } else { none },
-      )
-      and if @is_closed or spent.is_among(watched) {
-        identical(after.anchor, Anchor { point: gaze })
-      } else {
-        after.anchor.lingers(spent.anchor, gaze, time, settings)
-      }
+      and not (before.is_on_spot(gaze, settings) or spent.is_among(watched))
+    (some(spent), some(after)) => {
+      is_back = before.is_on_spot(gaze, settings)
+        or spent.is_among(watched)
+        or (@is_closed and watched.size == 0)
+      identical(after.target, spent.target)
+        and if is_back {
+          identical(after.anchor, Anchor { point: gaze })
+        } else {
+          after.anchor.lingers(spent.anchor, gaze, time, settings)
+        }
+    }
   }
 
-  keeps_spot and keeps_target
+  keeps_hold =
+    identical(@hold, if before.has_stayed_near(gaze, settings) { before.hold } else { none })
+  keeps_spot and keeps_target and keeps_hold
 }
 
 spec fn Anchor.is_left(self, gaze: Point, time: Duration, settings: Settings) -> Bool {
@@ -176,6 +208,6 @@ pub spec fn Latch.is_same_look_as(self, other: Latch) -> Bool {
   @is_closed == other.is_closed
     and identical(@spot, other.spot)
     and identical(@spent?.anchor, other.spent?.anchor)
-    and identical(@spent?.origin, other.spent?.origin)
+    and identical(@hold, other.hold)
     and @spent?.target.id == other.spent?.target.id
 }

@@ -13,7 +13,7 @@ pub data Settings {
   // times the tracker's jitter.
   look_radius: Distance = 40.0,
   // How much farther than `look_radius` a stare may stray after it has acted, and still come back
-  // as the same look. A gaze that goes beyond that, or stays away for a dwell, can act there again.
+  // as the same look. Nothing that lies under the action can fire until the gaze goes beyond that.
   wander: Distance = 40.0,
   // How long samples have to stay together to make a steady look.
   settle: Span = 100ms,
