@@ -67,6 +67,32 @@ test "a tracker that slows down doesn't leave the cursor and a full ring on the 
   expect user.look(50, 50, 600ms) == []
 }
 
+test "a ring doesn't wait out a faltering tracker for a glance to fire it" {
+  var user = User([tile("erase", 0, 0)])
+  expect user.look(50, 50, 700ms) + user.look(500, 500, 120ms) == []
+  for _ in 0..400 {
+    user.now += 140ms
+    expect user.look(500, 500, 10ms) == []
+  }
+
+  expect user.rings() == "" and user.frame?.cursor == Point(500.0, 500.0)
+  expect user.look(50, 50, 200ms) == []
+  expect user.next_action(50, 50, 1s) == ([:click("erase")], 61_530ms)
+}
+
+test "the longest blink costs no progress" {
+  var user = User([tile("erase", 0, 0)])
+  expect user.look(50, 50, 400ms) + user.blink(490ms) == []
+  expect user.next_action(50, 50, 1s) == ([:click("erase")], 1210ms)
+}
+
+test "a lone sample doesn't make two blinks of a longer loss" {
+  var user = User([tile("erase", 0, 0)])
+  expect user.look(50, 50, 400ms) + user.blink(290ms) + user.look(50, 50, 10ms) == []
+  expect user.blink(290ms) == [] and user.rings() == ""
+  expect user.next_action(50, 50, 1s) == ([:click("erase")], 1600ms)
+}
+
 test "a glance away drains some of the progress" {
   var user = two_buttons()
   _ = user.look(50, 50, 650ms)
