@@ -696,6 +696,48 @@ test "a blink keeps the progress toward a drop" {
   expect user.look(400, 300, 10ms) == card_dropped_at(400.0, 300.0)
 }
 
+// Gaps on both sides of the longest that counts as tracked, and of the longest blink.
+type Gap = Int where 0 <= it <= 600
+type Report = lost | on_target | elsewhere
+
+test "progress lasts through exactly a blink without tracked time, whatever samples come" (
+  purpose: Purpose,
+  is_dragging: Bool,
+  has_moved_on: Bool,
+  reports: List<(Gap, Report)>,
+) {
+  var user = if is_dragging { carrying_the_card() } else { User([]) }
+  role: Role = if is_dragging { :drop_zone } else { :button }
+  var layout: List<Target> = [Target { ..tile("a", 300, 0), role }]
+  if purpose is :magnify { layout.push(Target { ..tile("b", 400, 0), role }) }
+  user.pointer.set_targets(layout)
+  expect user.look(400, 50, 600ms) == []
+
+  // In a drag, a look elsewhere starts the dwell again, which would leave no progress to watch.
+  if has_moved_on and not is_dragging { expect user.look(900, 900, 120ms) == [] }
+  expect user.rings() != ""
+
+  var last_tracked = user.now, was_seen = true
+  for (gap, report) in reports {
+    position = match report {
+      :lost => none
+      :on_target => some(Point(400.0, 50.0))
+      :elsewhere => some(Point(900.0, 900.0))
+    }
+
+    before = user.rings()
+    user.now += gap * 1ms
+    user.frame = user.pointer.feed(Sample { at: user.now, position })
+    if was_seen and report is not :lost and 0 < gap <= 100 {
+      last_tracked = user.now
+    } else {
+      expect user.rings() == if user.now - last_tracked > 500ms { "" } else { before }
+    }
+
+    was_seen = report is not :lost
+  }
+}
+
 test "a drop just outside its zone lands inside it" {
   var user = carrying_the_card()
   expect user.look(820, 300, 1s) == card_dropped_at(800.0, 300.0)
