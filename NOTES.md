@@ -14,10 +14,6 @@
 - **How does the user leave a target that fills the screen?** They can't, unless the tracker follows
   them off the screen or there's another target to look at. So a second "look anywhere to go on"
   page never fires. The alternative is to let a long closing of the eyes end a look.
-- **Should progress outlast a tracker that only gives lone samples?** It does, if they fall inside
-  the current look or there's no look, since untracked time drains nothing. So a target that was
-  left almost full just before the tracker faltered can fire on a short glance much later. The
-  alternative is to clear all progress after `longest_blink` with no tracked time.
 - **Who confirms a choice?** The caller does, since only it knows whether a click was kept or
   undone. Learning from every click would reinforce the wrong ones.
 
@@ -26,17 +22,20 @@
 2. Time when the tracker couldn't see me never counts toward a click.
 3. If my look can't separate two neighbors, neither is chosen, and I'm offered magnification.
 4. While I rest, nothing but the wake target can fire.
-5. A blink doesn't cost me my progress, and a steady look does click.
+5. A single blink doesn't cost me my progress, and a steady look does click.
 6. Whatever I pick up is dropped or put back exactly once.
 7. The aiming correction stays small, and only my confirmed choices teach it.
 8. Nothing that lies under the place where I last acted fires until my gaze has clearly left that
    place.
+9. Progress never outlasts more than a blink without tracked time.
 
 ## Other rules that a user would notice
 - A ring starts once a look has settled, so a click takes `settle` plus `dwell`.
 - A position that isn't finite is lost tracking, and so is a silence longer than `longest_gap`.
-- A loss that's longer than `longest_blink` clears all progress and hides the cursor. It doesn't end
-  a drag or rest mode. A lone sample outside the look doesn't end a loss, but one inside it does.
+- All progress is cleared at any sample that brings no tracked time and comes more than
+  `longest_blink` after the last one that did. So lone samples never keep it, wherever they fall.
+- A loss that's longer than `longest_blink` hides the cursor, though a lone sample inside the look
+  starts that count again. No loss ends a drag or rest mode.
 - A target that isn't watched loses attention twice as fast as it gained it.
 - Time spent between neighbors counts toward magnifying them, and never toward activating one.
 - After a dwell acts, even by asking for magnification, a target is *held* while its bounds contain

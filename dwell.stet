@@ -181,9 +181,13 @@ pub fn Pointer.feed(edit self, sample: Sample) -> Frame fails OutOfOrder {
     identical(@drop_spot, result.cursor)
   }
 
-  // A blink costs no attention, and a longer loss costs all of it.
+  // A blink costs no attention, and any longer without tracked time costs all of it.
+  claim if succeeds {
+    @gaze.last_tracked == if seen > 0s { some(sample.at) } else { old @gaze.last_tracked }
+  }
+
   claim if succeeds and seen == 0s {
-    if (old @gaze).is_within_blink(sample, @settings) {
+    if (old @gaze).was_tracked_lately(sample, @settings) {
       @charges.keeps(old @charges) or (@mode is :dragging(_) and gaze.is_seen(sample))
     } else {
       @charges.entries.size == 0
@@ -250,7 +254,7 @@ pub fn Pointer.feed(edit self, sample: Sample) -> Frame fails OutOfOrder {
   }
 
   interval = @gaze.follow(sample, @settings)
-  if interval.is_interrupted { @charges = Charges() }
+  if interval.is_stale { @charges = Charges() }
   position = @gaze.position()
 
   var actions = List<Action>()

@@ -49,9 +49,10 @@ test "a long loss starts the dwell again" {
 test "a silence from the tracker doesn't count" {
   var user = two_buttons()
   _ = user.look(50, 50, 410ms)
-  for _ in 0..20 {
+  for silence in 0..20 {
     user.now += 300ms
-    expect user.look(50, 50, 10ms) == [] and user.rings() == "a 50"
+    expect user.look(50, 50, 10ms) == [] and user.frame?.motion == :steady
+    expect user.rings() == if silence == 0 { "a 50" } else { "" }
   }
 }
 
@@ -761,6 +762,18 @@ test "a drag ignores buttons and other items, and outlasts a loss of tracking" {
   var user = carrying_the_card()
   expect user.look(1050, 50, 2s) + user.look(1050, 250, 2s) + user.blink(10s) == []
   expect user.look(400, 300, 1s) == card_dropped_at(400.0, 300.0)
+}
+
+test "lone samples end neither a drag, nor rest mode, nor a hold" {
+  var user = carrying_the_card()
+  if each(true, false) { _ = user.pointer.rest() }
+  before = (user.pointer.mode, user.pointer.latch)
+  for _ in 0..20 {
+    user.now += 140ms
+    expect user.look(50, 50, 10ms) == [] and user.frame?.cursor == Point(50.0, 50.0)
+  }
+
+  expect (user.pointer.mode, user.pointer.latch) == before
 }
 
 test "a dropped item isn't picked up again until the user has looked away" {

@@ -17,7 +17,8 @@ pub type Motion =
 pub data Interval {
   tracked: Span,         // All of it if the user was seen throughout, and otherwise zero.
   steady: Span,          // All of it if it was also spent in one steady look, and otherwise zero.
-  is_interrupted: Bool,  // Tracking has been lost for longer than a blink.
+  is_interrupted: Bool,  // Tracking has been lost for longer than a blink, which ends the look.
+  is_stale: Bool,        // No time has been tracked for longer than a blink, lone samples or not.
 }
 
 // Samples that are close together. Its support is the time that the gaze has spent there.
@@ -26,7 +27,8 @@ type Cluster { center: Point, samples: F64 = 1.0, support: Duration = 0s }
 pub type Gaze {
   pub readonly previous: Sample? = none,
   pub readonly motion: Motion = :lost,
-  last_seen: Duration? = none,  // A blink is timed from here.
+  pub readonly last_tracked: Duration? = none,  // The latest sample that brought tracked time.
+  last_seen: Duration? = none,                  // The look lasts for a blink from here.
   look: Cluster? = none,
   // The latest samples outside the look, which replace it if they settle.
   landing: Cluster? = none,
@@ -61,14 +63,20 @@ pub fn Gaze.follow(edit self, sample: Sample, settings: Settings) -> Interval {
   claim result.is_interrupted
     == (result.tracked == 0s and not (old self).is_within_blink(sample, settings))
 
+  claim @last_tracked == if result.tracked > 0s { some(sample.at) } else { old @last_tracked }
+  claim result.is_stale
+    == (result.tracked == 0s and not (old self).was_tracked_lately(sample, settings))
+
   tracked = @tracked_until(sample, settings)
-  is_interrupted = tracked == 0s and not @was_seen_within(settings.longest_blink, sample.at)
-  if is_interrupted { self = Gaze {} }
+  if tracked > 0s { @last_tracked = sample.at }
+  is_stale = not is_recent(@last_tracked, sample.at, settings)
+  is_interrupted = tracked == 0s and not is_recent(@last_seen, sample.at, settings)
+  if is_interrupted { self = Gaze { last_tracked: @last_tracked } }
   @previous = sample
 
   point = sample.point() else {
     @motion = if is_interrupted { :lost } else { :blinking }
-    return Interval { tracked: 0s, steady: 0s, is_interrupted }
+    return Interval { tracked: 0s, steady: 0s, is_interrupted, is_stale }
   }
 
   was_steady = @motion is :steady
@@ -77,7 +85,8 @@ pub fn Gaze.follow(edit self, sample: Sample, settings: Settings) -> Interval {
   // A lone sample outside the look has no time with which to end it, so it mustn't prolong it.
   if stayed or tracked > 0s or @look is none { @last_seen = sample.at }
   if not stayed { @leave_look(point, tracked, settings) }
-  Interval { tracked, steady: if was_steady and stayed { tracked } else { 0s }, is_interrupted }
+  steady = if was_steady and stayed { tracked } else { 0s }
+  Interval { tracked, steady, is_interrupted, is_stale }
 }
 
 fn Sample.point(self) -> Point? {
@@ -93,8 +102,8 @@ fn Gaze.tracked_until(self, sample: Sample, settings: Settings) -> Span {
   if 0s <= gap <= settings.longest_gap { gap } else { 0s }
 }
 
-fn Gaze.was_seen_within(self, span: Duration, now: Duration) -> Bool {
-  @last_seen is some(seen) and now - seen <= span
+fn is_recent(time: Duration?, now: Duration, settings: Settings) -> Bool {
+  time is some(then) and now - then <= settings.longest_blink
 }
 
 // Returns false if the point isn't part of the current look.
@@ -157,8 +166,13 @@ pub spec fn seen_between(previous: Sample?, sample: Sample, settings: Settings) 
 }
 
 // Whether the user was last seen no more than a blink before this sample.
-pub spec fn Gaze.is_within_blink(self, sample: Sample, settings: Settings) -> Bool {
+spec fn Gaze.is_within_blink(self, sample: Sample, settings: Settings) -> Bool {
   @last_seen is some(seen) and sample.at - seen <= settings.longest_blink
+}
+
+// Whether some time was tracked no more than a blink before this sample.
+pub spec fn Gaze.was_tracked_lately(self, sample: Sample, settings: Settings) -> Bool {
+  @last_tracked is some(tracked) and sample.at - tracked <= settings.longest_blink
 }
 
 // Whether this sample comes during a blink or a short silence, and falls outside the look.

@@ -19,7 +19,7 @@ pub data Settings {
   settle: Span = 100ms,
   // Roughly how much of a look's past the cursor averages. More is calmer, and slower to follow.
   smoothing: Span = 200ms,
-  // Tracking may be lost for this long without ending a look.
+  // Tracking may be lost for this long without ending a look or clearing its progress.
   longest_blink: Span = 500ms,
   // A longer silence between two samples is lost tracking. It has to exceed the tracker's period.
   longest_gap: Span = 100ms,
