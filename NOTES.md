@@ -1,21 +1,7 @@
 # Notes
 
 ## Open questions about the spec
-- **When does a continuous look end?** Only when the user is seen to look steadily somewhere else.
-  Losing tracking, for however long, doesn't end it, so a flaky tracker can't cause a double click.
-  The cost is that closing the eyes isn't a way to click the same target again.
-- **How far is somewhere else?** A stare wanders, so the same place only acts again after a look
-  more than 80 pixels away (`look_radius` plus `wander`), a whole dwell away, or another action. The
-  cost is that a short glance at the next key of 60 pixels isn't a way to type a double letter.
-  A gaze that wanders off for a whole dwell still counts as a new look (README.md has the rates).
-- **Should a small neighbor be clickable straight after a click?** It isn't, if the look at it is
-  within `look_radius` of that click. A stare wanders that far, so allowing it would click neighbors
-  that nobody chose. Rule 1 wins over rule 5 there, and the user has to glance away first.
-- **How does the user leave a target that fills the screen?** They can't, unless the tracker follows
-  them off the screen or there's another target to look at. So a second "look anywhere to go on"
-  page never fires. The alternative is to let a long closing of the eyes end a look.
-- **Who confirms a choice?** The caller does, since only it knows whether a click was kept or
-  undone. Learning from every click would reinforce the wrong ones.
+None.
 
 ## Rules that must always hold
 1. However long I keep looking at something, it's activated only once.
@@ -38,6 +24,11 @@
   starts that count again. No loss ends a drag or rest mode.
 - A target that isn't watched loses attention twice as fast as it gained it.
 - Time spent between neighbors counts toward magnifying them, and never toward activating one.
+- Lost tracking never ends a look that has acted, however long it lasts. So closing the eyes isn't a
+  way to click again, and a second target that fills the screen can't fire.
+- The same place acts again after a look more than 80 pixels away (`look_radius` plus `wander`), a
+  whole dwell away, or another action, except as the hold below says.
+- A neighbor within `look_radius` of a click needs a glance away first. Rule 1 wins over rule 5.
 - After a dwell acts, even by asking for magnification, a target is *held* while its bounds contain
   the point where the cursor then was. Edges count, and so does every role, whether the target was
   there already, or appears or moves there later.
@@ -59,6 +50,7 @@
   zone doesn't drop.
 - A drag goes on if its item leaves the layout.
 - A target keeps its progress through a new layout if its id and role stay the same.
+- The caller confirms choices, since only it knows whether a click was kept or undone.
 - Only the latest choice can be confirmed, and only once. Along a side that's longer than
   `largest_guide`, it teaches nothing. Nor does a target that a later live one overlaps by more than
   `separation` both ways, though `confirm` still returns true.
