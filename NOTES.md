@@ -1,7 +1,10 @@
 # Notes
 
 ## Open questions about the spec
-None.
+- **Should a trickle of tracked time keep progress alive?** It does, since any tracked time starts
+  the blink again, and a ring only drains by the time that's tracked. With two samples 10 ms apart
+  every 420 ms, all elsewhere, a ring of 92% is still at 25% after 8 s. The alternative is to drain
+  by the clock while the user is seen elsewhere.
 
 ## Rules that must always hold
 1. However long I keep looking at something, it's activated only once.
@@ -41,8 +44,8 @@ None.
   altogether. A look at another target counts, even if that one is held.
 - Once the gaze has been more than 80 pixels from where a target fired, even without leaving it, a
   look between that target and another asks for magnification. Either can then be chosen.
-- The next target starts to charge as soon as the gaze is off the one that fired. If the gaze slips
-  back, the look is spent again, and every target loses attention.
+- The next target, unless it's held, starts to charge as soon as the gaze is off the one that fired.
+  If the gaze slips back, the look is spent again, and every target loses attention.
 - A target that isn't live in the current mode neither rivals nor covers one that is.
 - A target only counts as covered where a single later one covers it. A panel that two buttons hide
   between them can still be a rival, and be named in a request for magnification.
