@@ -13,6 +13,7 @@ import ./gaze { Gaze }
 import ./geometry
 import ./latch { Anchor, Hold, Latch }
 import ./magnifier
+import ./presses { Press }
 import ./targets
 import ./tuning
 
@@ -31,7 +32,8 @@ pub type Mode = targets.Mode
 pub type Purpose = charges.Purpose
 pub type Magnification = magnifier.Magnification
 
-// Each Text is a target's id. Every pick_up is followed by one drop or one cancel_drag.
+// Each Text is a target's id. Every pick_up is followed by one drop or one cancel_drag, and every
+// press by one release.
 pub type Action =
   | click(Text)
   | pick_up(Text)
@@ -40,6 +42,8 @@ pub type Action =
   | magnify(Magnification)
   | rest
   | wake
+  | press(Text)
+  | release(Text)
 
 // The position is the point of the zone that's nearest to the cursor.
 pub data Drop { item: Text, zone: Text, at: Point }
@@ -83,6 +87,7 @@ pub type Pointer {
   latch: Latch = Latch {},
   drift: Drift = Drift(),
   drop_spot: Point? = none,  // Where the cursor was when the dwell to drop last started.
+  press: Press? = none,
 }
   claim @targets.count(target => target.role is :wake) <= 1
   claim every pub method except [feed, rest, wake, cancel_drag] { @mode == old @mode }
@@ -120,6 +125,7 @@ pub fn Pointer.set_targets(edit self, take targets: List<Target>) fails LayoutEr
   check_layout(targets)
   @charges.retain(id => role_of(id, targets) == role_of(id, @targets))
   @latch.follow_layout(targets)
+  if edit @press is some(press) { press.follow_layout(targets) }
   @targets = targets
 }
 
@@ -259,7 +265,11 @@ pub fn Pointer.feed(edit self, sample: Sample) -> Frame fails OutOfOrder {
 
   var actions = List<Action>()
   if @gaze.motion is :jumping { @charges.drain([], interval.tracked) }
-  if @gaze.motion is :steady and position is some(point) { actions = @watch(point, interval) }
+  if @gaze.motion is :steady and position is some(point) {
+    actions = @watch(point, interval, sample.at)
+  }
+
+  if @press is some(press) and press.should_release(sample.at, @settings) { actions += @release() }
   cursor = position.map(point => @drift.correct(point))
   rings = @charges.entries.map(charge => @ring(charge))
   Frame { cursor, motion: @gaze.motion, is_spent: @latch.is_closed, rings, actions }
@@ -283,13 +293,13 @@ pub fn Pointer.forget_offset(edit self) {
   @drift = Drift()
 }
 
-// Starts rest mode, as a rest target would. Like `wake` and `cancel_drag`, it returns the actions
-// to carry out.
+// Starts rest mode, as a rest target would. Like `wake`, `cancel_drag` and `release`, it returns
+// the actions to carry out.
 pub fn Pointer.rest(edit self) -> List<Action> {
   claim is_allowed(old @mode, result, @mode) and @mode is :resting
 
   if @mode is :resting { return [] }
-  var actions = @cancel_drag()
+  var actions = @release() + @cancel_drag()
   @enter(:resting)
   actions.push(:rest)
   actions
@@ -308,7 +318,14 @@ pub fn Pointer.cancel_drag(edit self) -> List<Action> {
 
   :dragging(item) = copy @mode else return []
   @enter(:pointing)
-  [:cancel_drag(item)]
+  @release() + [:cancel_drag(item)]
+}
+
+// Lets go of the repeater that's pressed, if there is one. To press it again, the user still has to
+// look away.
+pub fn Pointer.release(edit self) -> List<Action> {
+  press = @press.take() else return []
+  [:release(press.target.id)]
 }
 
 // Call this if the tracker restarts, since its next sample may then have any time.
@@ -317,10 +334,16 @@ pub fn Pointer.restart_tracking(edit self) {
 
   @gaze = Gaze()
   @charges = Charges()
+  if edit @press is some(press) { press.is_over = true }
 }
 
 // Charges what a steady look is on, and acts once a charge is full.
-fn Pointer.watch(edit self, position: Point, interval: gaze.Interval) -> List<Action> {
+fn Pointer.watch(
+  edit self,
+  position: Point,
+  interval: gaze.Interval,
+  now: Duration,
+) -> List<Action> {
   claim @charges.grew_by_at_most(old @charges, interval.steady)
   claim if result.size > 0 {
     (old self).is_earned(result, interval.steady)
@@ -347,21 +370,28 @@ fn Pointer.watch(edit self, position: Point, interval: gaze.Interval) -> List<Ac
   watched = aim.candidates(@targets, @mode, cursor, @settings)
   was_closed = @latch.is_closed
   @latch.follow_look(position, cursor, watched, interval.steady, @settings)
+  if edit @press is some(press) {
+    // The latch forgets the target that fired once the user has looked away from it.
+    if @latch.spent is none { press.is_over = true }
+    if interval.steady > 0s and press.is_watched(watched) { press.last_gain = now }
+  }
+
   @charges.drain(if @latch.is_closed { [] } else { watched[..] }, interval.tracked)
   if was_closed or @latch.is_closed { return [] }
 
   if @mode is :dragging(_) { @restart_drop_if_moved(cursor) }
   if interval.steady == 0s or not @charge(watched, interval.steady) { return [] }
 
+  released = @release()
   @charges = Charges()
   if watched is [target] {
     @latch = Latch.closed_at(position, cursor, target)
     @drift.note_choice(target, position, aim.is_partly_covered(target, @targets, @mode, @settings))
-    return @activate(target, cursor)
+    return released + @activate(target, cursor, now)
   }
 
   @latch = Latch.closed_at(position, cursor, none)
-  [:magnify(magnifier.request(watched, cursor, @settings))]
+  released + [:magnify(magnifier.request(watched, cursor, @settings))]
 }
 
 // A drop chooses a place as well as a zone, so its dwell has to be spent in one spot.
@@ -377,7 +407,7 @@ fn Pointer.restart_drop_if_moved(edit self, cursor: Point) {
   @charges = Charges()
 }
 
-fn Pointer.activate(edit self, target: Target, cursor: Point) -> List<Action> {
+fn Pointer.activate(edit self, target: Target, cursor: Point, now: Duration) -> List<Action> {
   match target.role {
     :button => [:click(target.id)]
     :draggable if @mode is :dragging(_) => @cancel_drag()
@@ -392,6 +422,10 @@ fn Pointer.activate(edit self, target: Target, cursor: Point) -> List<Action> {
     }
     :rest => @rest()
     :wake => @wake()
+    :repeater => {
+      @press = Press { target, last_gain: now }
+      [:press(target.id)]
+    }
   }
 }
 

@@ -6,8 +6,9 @@ pub type Role =
   | button
   | draggable  // One dwell picks it up. Another, after looking away, puts it back.
   | drop_zone
-  | rest  // Starts rest mode.
-  | wake  // Ends it.
+  | rest      // Starts rest mode.
+  | wake      // Ends it.
+  | repeater  // One dwell presses it, like a key that's kept down.
 
 // A drag holds the id of the item that was picked up.
 pub type Mode = pointing | dragging(Text) | resting
@@ -26,7 +27,7 @@ pub fn Target.is_live(self, mode: Mode) -> Bool {
     :button => mode is :pointing
     :draggable => mode is :pointing or (mode is :dragging(item) and item == @id)
     :drop_zone => mode is :dragging(_)
-    :rest => mode is not :resting
+    :rest | :repeater => mode is not :resting
     :wake => mode is :resting
   }
 }

@@ -17,4 +17,5 @@ test live_while {
   :drop_zone => "dragging it, dragging another"
   :rest      => "pointing, dragging it, dragging another"
   :wake      => "resting"
+  :repeater  => "pointing, dragging it, dragging another"
 }

@@ -49,6 +49,8 @@ fn App.carry_out(edit self, action: Action) -> Text {
     }
     :rest => "rest"
     :wake => "wake"
+    :press(id) => "press {id}"
+    :release(id) => "release {id}"
   }
 }
 

@@ -15,6 +15,7 @@ type Event =
   | rest
   | wake
   | cancel_drag
+  | release
   | restart
 
 // Each look is followed by any number of other events.
@@ -40,6 +41,7 @@ const first_layout: List<Placement> = [
   (4, 2, :drop_zone),
   (0, 4, :wake),
   (2, 4, :drop_zone),
+  (4, 4, :repeater),
 ]
 
 // Where the user acted, with and without the aiming correction.
@@ -52,7 +54,7 @@ fn Place.is_over(self, bounds: Rect) -> Bool {
 // Whether a dwell on this target could have returned these actions.
 fn could_cause(target: Target, actions: [Action]) -> Bool {
   match actions {
-    [:click(id)] | [:pick_up(id)] | [:cancel_drag(id)] => target.id == id
+    [:click(id)] | [:pick_up(id)] | [:cancel_drag(id)] | [:press(id)] => target.id == id
     [:drop(drop)] => target.id == drop.zone
     [:wake] => target.role is :wake
     else => target.role is :rest
@@ -68,6 +70,7 @@ type Session {
   seen_since_action: Duration = 0s,
   is_resting: Bool = false,
   carried: Text? = none,
+  pressed: Text? = none,
   latest_click: Text = "",
   acted_at: Place? = none,  // It's none once the gaze has clearly left.
   activations: Int = 0,
@@ -110,27 +113,29 @@ fn Session.report(edit self, position: Point?) {
 
   frame = @pointer.feed(Sample { at: @now, position })
   expect frame.rings.all(ring => 0.0 < ring.progress < 1.0)
-  @check_place(frame)
-  if frame.actions.is_empty() { return }
+  by_dwell = frame.actions.filter(action => action is not :release(_))
+  @check_place(frame, by_dwell)
+  if not by_dwell.is_empty() {
+    expect @was_seen and @seen_since_action >= (if @is_resting { 1500ms } else { 600ms })
+    @seen_since_action = 0s
+    @activations += 1
+  }
 
-  expect @was_seen and @seen_since_action >= (if @is_resting { 1500ms } else { 600ms })
-  @seen_since_action = 0s
-  @activations += 1
   @carry_out(frame.actions)
 }
 
 // Nothing that lies under the last action may fire until the gaze has clearly left that place.
-fn Session.check_place(edit self, frame: Frame) {
+fn Session.check_place(edit self, frame: Frame, by_dwell: [Action]) {
   cursor = frame.cursor else return
   gaze = Point(cursor.x - @pointer.offset().x, cursor.y - @pointer.offset().y)
   if frame.motion is :steady and @acted_at is some(place) and place.gaze.distance_to(gaze) > 80.0 {
     @acted_at = none
   }
 
-  if frame.actions.is_empty() { return }
-  if @acted_at is some(place) and frame.actions is not [:magnify(_)] {
+  if by_dwell.is_empty() { return }
+  if @acted_at is some(place) and by_dwell is not [:magnify(_)] {
     expect @pointer.targets.any(
-      target => could_cause(target, frame.actions) and not place.is_over(target.bounds)
+      target => could_cause(target, by_dwell) and not place.is_over(target.bounds)
     )
   }
 
@@ -140,6 +145,7 @@ fn Session.check_place(edit self, frame: Frame) {
 fn Session.carry_out(edit self, actions: [Action]) {
   for action in actions {
     expect @is_resting == (action is :wake)
+    expect (@pressed is not none) == (action is :release(_))
     match action {
       :click(id) => {
         expect @carried is none
@@ -154,6 +160,11 @@ fn Session.carry_out(edit self, actions: [Action]) {
         @is_resting = true
       }
       :wake => @is_resting = false
+      :press(id) => {
+        @pressed = id
+        @latest_click = id
+      }
+      :release(id) => expect @pressed.take() == id
     }
   }
 }
@@ -170,6 +181,10 @@ fn Session.undergo(edit self, event: Event) {
     :rest => @carry_out(@pointer.rest())
     :wake => @carry_out(@pointer.wake())
     :cancel_drag => @carry_out(@pointer.cancel_drag())
+    :release => {
+      @carry_out(@pointer.release())
+      expect @pressed is none
+    }
     :restart => {
       @pointer.restart_tracking()
       @now = 0s

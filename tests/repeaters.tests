@@ -1,0 +1,157 @@
+// Presses repeaters with a steady gaze, and checks just when each action comes.
+import dwell { Action, Drop, Point, Rect, Role, Settings, Target }
+import ../user { User, tile }
+
+const down = Target { ..tile("down", 0, 0), role: :repeater }
+const stop = Target { ..tile("stop", 100, 0), dwell: 200ms }
+const pin = Target { id: "pin", bounds: Rect(300.0, 300.0, 60.0, 60.0), role: :draggable }
+const tray = Target { ..tile("tray", 600, 300), role: :drop_zone }
+
+type Timeline = List<(Duration, Action)>
+
+// Like `hold` and `look`, but each action comes with the time of its sample.
+fn User.timed_hold(edit self, position: Point?, duration: Duration) -> Timeline {
+  var timeline: Timeline = []
+  for _ in 0..duration / 10ms {
+    for action in @hold(position, 10ms) { timeline.push((@now, action)) }
+  }
+
+  timeline
+}
+
+fn User.timed(edit self, x: Int, y: Int, duration: Duration) -> Timeline {
+  @timed_hold(Point(F64(x), F64(y)), duration)
+}
+
+// Has looked at Down for a second, of which 290 ms came after the press.
+fn pressing(layout: List<Target> = [down], settings: Settings = Settings {}) -> User {
+  var user = User(layout, settings)
+  expect user.timed(50, 50, 1s) == [(710ms, :press("down"))]
+  user
+}
+
+test "a dwell presses, a look away releases, and a look back presses again" {
+  var user = pressing()
+  expect user.frame?.is_spent == true
+  expect user.timed(500, 500, 1s) == [(1110ms, :release("down"))]
+  expect user.timed(50, 50, 1s) == [(2710ms, :press("down"))]
+}
+
+// When Down is released, after a press at its edge and then a look this far to the right. Up to 30
+// pixels is within its reach. A blink may last for 2 s here, so that it's not what ends the press.
+fn released_by_a_look(distance: Int) -> Duration {
+  var user = User([down], Settings { longest_blink: 2s })
+  expect user.look(100, 50, 1s) == [:press("down")]
+  [(at, :release("down"))] = user.timed(100 + distance, 50, 3s) else panic("it should release")
+  at
+}
+
+test released_by_a_look {
+  81 => 1110ms
+  80 => 1710ms
+  41 => 1710ms
+}
+
+test "closing the eyes releases, and isn't a look away" {
+  var user = pressing()
+  expect user.timed_hold(none, 600ms) == [(1510ms, :release("down"))]
+  expect user.look(50, 50, 5s) == [] and user.frame?.is_spent == true
+}
+
+test "a silence releases, even straight after the press" {
+  var user = User([down])
+  expect user.look(50, 50, 710ms) == [:press("down")]
+  user.now += 490ms
+  expect user.timed(50, 50, 10ms) == []
+  user.now += 100ms
+  expect user.timed(50, 50, 3s) == [(1320ms, :release("down"))]
+}
+
+test "a look between a pressed target and its neighbor only releases it" {
+  var user = pressing([down, stop]), fresh = User([down, stop])
+  expect user.timed(100, 50, 2s) == [(1510ms, :release("down"))]
+  expect fresh.timed(100, 50, 2s) is [(at, :magnify(request))]
+    and at == 710ms
+    and request.between == ["down", "stop"]
+}
+
+test "the release comes before another dwell's action" {
+  role: Role = each(:button, :repeater, :draggable, :rest)
+  var user = User([down, Target { ..stop, role }])
+  expect user.look(80, 50, 1s) == [:press("down")]
+  action: Action = match role {
+    :button => :click("stop")
+    :repeater => :press("stop")
+    :draggable => :pick_up("stop")
+    else => :rest
+  }
+
+  duration = if role is :repeater { 500ms } else { 1s }
+  expect user.timed(130, 50, duration) == [(1310ms, :release("down")), (1310ms, action)]
+}
+
+test "the release comes before a request for magnification" {
+  var user = User([down, stop], Settings { longest_blink: 2s })
+  expect user.look(10, 50, 1s) == [:press("down")]
+  expect user.look(100, 50, 700ms) == []
+  expect user.look(100, 50, 10ms) is [:release("down"), :magnify(_)]
+}
+
+test "the app can release, and the look stays spent" {
+  var user = pressing()
+  expect user.pointer.release() == [:release("down")] and user.pointer.release() == []
+  expect user.look(50, 50, 5s) == [] and user.frame?.is_spent == true
+}
+
+test "a call that does nothing doesn't release" {
+  var user = pressing()
+  expect user.pointer.cancel_drag() + user.pointer.wake() == []
+  expect user.pointer.rest() == [:release("down"), :rest]
+}
+
+test "a drag goes on through a press, and the release comes before its end" {
+  var user = User([down, pin, tray])
+  expect user.look(330, 330, 1s) + user.look(50, 50, 1s) == [:pick_up("pin"), :press("down")]
+  expect user.pointer.cancel_drag() == [:release("down"), :cancel_drag("pin")]
+}
+
+// Each of these ends the press of Down, and leaves it in the layout as it was.
+fn User.interrupt(edit self) {
+  match each(0..3) {
+    0 => @pointer.restart_tracking()
+    1 => @pointer.set_targets([])
+    else => @pointer.set_targets([Target { ..down, role: :button }])
+  }
+
+  @pointer.set_targets([down])
+}
+
+test "after a restart, or a layout without the repeater, the next sample releases" {
+  var user = pressing()
+  user.interrupt()
+  expect user.hold(each(none, some(Point(50.0, 50.0))), 10ms) == [:release("down")]
+  expect user.look(50, 50, 5s) == []
+}
+
+test "a call of the app's brings that release sooner, and it still comes once" {
+  var user = pressing()
+  user.interrupt()
+  if each(true, false) {
+    expect user.pointer.release() == [:release("down")]
+  } else {
+    expect user.pointer.rest() == [:release("down"), :rest]
+  }
+
+  expect user.look(50, 50, 5s) == []
+}
+
+test "a refused layout doesn't end a press, and a refused sample doesn't lose a release" {
+  var user = pressing()
+  expect user.pointer.set_targets([stop, stop]) fails :duplicate_id("stop")
+  expect user.look(50, 50, 10ms) == []
+  user.pointer.set_targets([])
+  user.now = 0s
+  expect user.look(50, 50, 10ms) fails _
+  user.now = 1010ms
+  expect user.look(50, 50, 10ms) == [:release("down")]
+}
