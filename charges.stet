@@ -6,8 +6,9 @@ import ./tuning { Span }
 const drain_rate = 2
 
 // A look that singles a target out works toward activating it. One that can't tell it from a
-// neighbor only works toward magnifying them.
-pub type Purpose = activate | magnify
+// neighbor only works toward magnifying them. A pressed target works toward its next repeat, which
+// isn't kept here, since that time doesn't drain.
+pub type Purpose = activate | magnify | repeat
 
 pub data Charge { id: Text, purpose: Purpose, attention: Span }
 

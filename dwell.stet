@@ -33,7 +33,7 @@ pub type Purpose = charges.Purpose
 pub type Magnification = magnifier.Magnification
 
 // Each Text is a target's id. Every pick_up is followed by one drop or one cancel_drag, and every
-// press by one release.
+// press by its repeats and then one release.
 pub type Action =
   | click(Text)
   | pick_up(Text)
@@ -43,6 +43,7 @@ pub type Action =
   | rest
   | wake
   | press(Text)
+  | repeat(Text, Int)  // They're numbered from 1 for each press.
   | release(Text)
 
 // The position is the point of the zone that's nearest to the cursor.
@@ -271,7 +272,11 @@ pub fn Pointer.feed(edit self, sample: Sample) -> Frame fails OutOfOrder {
 
   if @press is some(press) and press.should_release(sample.at, @settings) { actions += @release() }
   cursor = position.map(point => @drift.correct(point))
-  rings = @charges.entries.map(charge => @ring(charge))
+  var rings = @charges.entries.map(charge => @ring(charge))
+  if @press is some(press) {
+    rings.push(ring_on(press.target, :repeat, press.gathered, press.needed(@settings)))
+  }
+
   Frame { cursor, motion: @gaze.motion, is_spent: @latch.is_closed, rings, actions }
 }
 
@@ -337,7 +342,7 @@ pub fn Pointer.restart_tracking(edit self) {
   if edit @press is some(press) { press.is_over = true }
 }
 
-// Charges what a steady look is on, and acts once a charge is full.
+// Charges what a steady look is on, and acts once a charge is full or a repeat is due.
 fn Pointer.watch(
   edit self,
   position: Point,
@@ -370,13 +375,18 @@ fn Pointer.watch(
   watched = aim.candidates(@targets, @mode, cursor, @settings)
   was_closed = @latch.is_closed
   @latch.follow_look(position, cursor, watched, interval.steady, @settings)
+  @charges.drain(if @latch.is_closed { [] } else { watched[..] }, interval.tracked)
+
   if edit @press is some(press) {
     // The latch forgets the target that fired once the user has looked away from it.
     if @latch.spent is none { press.is_over = true }
-    if interval.steady > 0s and press.is_watched(watched) { press.last_gain = now }
+    if interval.steady > 0s and press.is_watched(watched) {
+      if not press.gather(interval.steady, now, @settings) { return [] }
+      @latch = Latch.closed_at(position, cursor, press.target)
+      return [:repeat(press.target.id, press.repeats)]
+    }
   }
 
-  @charges.drain(if @latch.is_closed { [] } else { watched[..] }, interval.tracked)
   if was_closed or @latch.is_closed { return [] }
 
   if @mode is :dragging(_) { @restart_drop_if_moved(cursor) }
@@ -445,20 +455,21 @@ fn Pointer.charge(edit self, watched: [Target], time: Span) -> Bool {
 }
 
 fn needed(target: Target, purpose: Purpose, settings: Settings) -> Dwell {
-  match purpose {
-    :activate => target.dwell_time(settings)
-    :magnify => settings.dwell
-  }
+  if purpose is :magnify { settings.dwell } else { target.dwell_time(settings) }
 }
 
 fn Pointer.ring(self, charge: Charge) -> Ring {
   target = @targets.first_where(target => target.id == charge.id)
     else panic("only a target in the layout has a charge")
 
-  // A new layout can shorten a target's dwell to less than it has gathered. Its ring is then full.
-  full = needed(target, charge.purpose, @settings)
-  progress = min(charge.attention, full).float_seconds() / full.float_seconds()
-  Ring { target: target.id, purpose: charge.purpose, center: target.bounds.center(), progress }
+  ring_on(target, charge.purpose, charge.attention, needed(target, charge.purpose, @settings))
+}
+
+fn ring_on(target: Target, purpose: Purpose, gathered: Span, full: Dwell) -> Ring {
+  // A new layout can shorten what a target needs to less than it has gathered. Its ring is then
+  // full.
+  progress = min(gathered, full).float_seconds() / full.float_seconds()
+  Ring { target: target.id, purpose, center: target.bounds.center(), progress }
 }
 
 // The claims above are written in terms of these definitions, which are never compiled.

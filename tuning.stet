@@ -9,6 +9,10 @@ pub data Settings {
   dwell: Dwell = 600ms,
   // The same for the wake target. It's longer because a resting user isn't minding their gaze.
   wake_dwell: Dwell = 1500ms,
+  // How much more steady attention a pressed target needs for its first repeat.
+  repeat_delay: Dwell = 600ms,
+  // The same for each repeat after that.
+  repeat_interval: Dwell = 200ms,
   // How far a sample may be from the center of a look and still belong to it. Make it about three
   // times the tracker's jitter.
   look_radius: Distance = 40.0,

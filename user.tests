@@ -28,12 +28,18 @@ pub fn User.look(edit self, x: Int, y: Int, duration: Duration) -> List<Action> 
 
 pub fn User.blink(edit self, duration: Duration) -> List<Action> { @hold(none, duration) }
 
-// Each ring's target, and its progress in percent. A ? marks progress toward magnifying.
+// Each ring's target, and its progress in percent. A ? marks progress toward magnifying, and a +
+// toward a repeat.
 pub fn User.rings(self) -> Text {
   frame = @frame else return ""
   frame.rings
     .map(ring => {
-      mark = if ring.purpose is :magnify { "?" } else { "" }
+      mark = match ring.purpose {
+        :activate => ""
+        :magnify => "?"
+        :repeat => "+"
+      }
+
       "{ring.target} {(ring.progress * 100.0).round()}{mark}"
     })
     .join(", ")

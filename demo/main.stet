@@ -50,6 +50,7 @@ fn App.carry_out(edit self, action: Action) -> Text {
     :rest => "rest"
     :wake => "wake"
     :press(id) => "press {id}"
+    :repeat(id, number) => "repeat {number} of {id}"
     :release(id) => "release {id}"
   }
 }

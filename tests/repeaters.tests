@@ -1,5 +1,5 @@
 // Presses repeaters with a steady gaze, and checks just when each action comes.
-import dwell { Action, Drop, Point, Rect, Role, Settings, Target }
+import dwell { Action, Drop, Point, Rect, Ring, Role, Sample, Settings, Target }
 import ../user { User, tile }
 
 const down = Target { ..tile("down", 0, 0), role: :repeater }
@@ -30,11 +30,96 @@ fn pressing(layout: List<Target> = [down], settings: Settings = Settings {}) -> 
   user
 }
 
-test "a dwell presses, a look away releases, and a look back presses again" {
+// Repeats of Down at these times, numbered from 1.
+fn repeats(times: [Duration]) -> Timeline {
+  List.filled_by(times.size, at => (times[at], Action.repeat("down", at + 1)))
+}
+
+test "a dwell presses and repeats, a look away releases, and a look back presses again" {
   var user = pressing()
-  expect user.frame?.is_spent == true
-  expect user.timed(500, 500, 1s) == [(1110ms, :release("down"))]
-  expect user.timed(50, 50, 1s) == [(2710ms, :press("down"))]
+  expect user.look(50, 50, 10ms) == [] and user.frame?.is_spent == true
+  ring = Ring { target: "down", purpose: :repeat, center: Point(50.0, 50.0), progress: 0.5 }
+  expect user.frame?.rings == [ring]
+  expect user.timed(50, 50, 990ms) == repeats([1310ms, 1510ms, 1710ms, 1910ms])
+  expect user.rings() == "down 45+"
+  expect user.timed(500, 500, 1s) == [(2110ms, :release("down"))] and user.rings() == ""
+  expect user.timed(50, 50, 1400ms) == [(3710ms, :press("down")), (4310ms, :repeat("down", 1))]
+}
+
+test "the ring is there from the press, and is empty then" {
+  var user = User([down])
+  expect user.look(50, 50, 710ms) == [:press("down")] and user.rings() == "down 0+"
+}
+
+test "a blink pauses the repeats and loses nothing" {
+  var user = pressing()
+  expect user.blink(490ms) == [] and user.rings() == "down 48+"
+  expect user.timed(50, 50, 400ms) == repeats([1810ms])
+}
+
+test "so does a look between it and a neighbor, or just beside it" {
+  var user = pressing([down, Target { ..stop, dwell: 1s }])
+  expect user.look(each(100, 125), 50, 300ms) + user.look(50, 50, 110ms) == []
+  expect user.rings().ends_with("down 48+")
+  expect user.timed(50, 50, 400ms) == repeats([1720ms])
+}
+
+test "the delay and the interval are settings" {
+  var user = pressing([down], Settings { repeat_delay: 1s, repeat_interval: 300ms })
+  expect user.timed(50, 50, 1500ms) == repeats([1710ms, 2010ms, 2310ms])
+}
+
+// Looks at Down through a tracker with this period.
+fn sampled_every(period: Duration, until: Duration, settings: Settings) -> Timeline {
+  var user = User([down], settings), timeline: Timeline = []
+  for tick in 1..=until / period {
+    frame = user.pointer.feed(Sample { at: tick * period, position: Point(50.0, 50.0) })
+    for action in frame.actions { timeline.push((tick * period, action)) }
+  }
+
+  timeline
+}
+
+test "time that's left over counts toward the next repeat" {
+  expect sampled_every(30ms, 2010ms, Settings {})
+    == [(750ms, Action.press("down"))] + repeats([1350ms, 1560ms, 1770ms, 1950ms])
+}
+
+// The ring just after the first repeat, which leaves 5 ms over.
+fn ring_with_interval(repeat_interval: Duration) -> Text {
+  var user = pressing([down], Settings { repeat_delay: 595ms, repeat_interval })
+  expect user.timed(50, 50, 310ms) == repeats([1310ms])
+  user.rings()
+}
+
+test ring_with_interval {
+  10ms => "down 50+"
+  6ms  => "down 83+"
+  5ms  => "down 0+"
+  1ms  => "down 0+"
+}
+
+test "a sample gives one repeat at most" {
+  var user = pressing([down], Settings { repeat_interval: 1ms })
+  expect user.timed(50, 50, 330ms) == repeats([1310ms, 1320ms, 1330ms])
+}
+
+test "what appears under the last repeat is held" {
+  var user = pressing([Target { ..down, bounds: Rect(0.0, 0.0, 600.0, 100.0) }])
+  expect user.timed(300, 50, 1s) == repeats([1420ms, 1620ms, 1820ms])
+  user.pointer.set_targets([Target { id: "erase", bounds: Rect(200.0, 0.0, 300.0, 300.0) }])
+  expect user.timed(350, 50, 5s) == [(2010ms, :release("down"))]
+}
+
+test "a press goes on through a move, and only the press can be confirmed" {
+  var user = pressing()
+  user.pointer.set_targets([Target { ..down, bounds: Rect(20.0, 0.0, 100.0, 100.0) }])
+  expect user.timed(50, 50, 400ms) == repeats([1310ms]) and user.pointer.confirm("down")
+  expect user.frame?.rings.map(ring => ring.center) == [Point(70.0, 50.0)]
+  expect user.timed(50, 50, 200ms) == [(1510ms, :repeat("down", 2))]
+  expect not user.pointer.confirm("down") and user.pointer.offset() == Point(0.0, 0.0)
+  expect user.pointer.release() == [:release("down")] and user.pointer.release() == []
+  expect user.look(50, 50, 5s) == []
 }
 
 // When Down is released, after a press at its edge and then a look this far to the right. Up to 30
@@ -109,9 +194,27 @@ test "a call that does nothing doesn't release" {
   expect user.pointer.rest() == [:release("down"), :rest]
 }
 
-test "a drag goes on through a press, and the release comes before its end" {
+fn scrolling_with_the_pin() -> User {
   var user = User([down, pin, tray])
-  expect user.look(330, 330, 1s) + user.look(50, 50, 1s) == [:pick_up("pin"), :press("down")]
+  expect user.look(330, 330, 1s) == [:pick_up("pin")]
+  expect user.timed(50, 50, 1400ms) == [(1710ms, :press("down")), (2310ms, :repeat("down", 1))]
+  user
+}
+
+test "a drag goes on through a press" {
+  var user = scrolling_with_the_pin()
+  drop = Drop { item: "pin", zone: "tray", at: Point(650.0, 350.0) }
+  expect user.timed(650, 350, 1s) == [(2510ms, :release("down")), (3110ms, :drop(drop))]
+}
+
+test "resting releases first, and then nothing presses" {
+  var user = scrolling_with_the_pin()
+  expect user.pointer.rest() == [:release("down"), :cancel_drag("pin"), :rest]
+  expect user.look(50, 50, 2s) + user.look(500, 500, 1s) + user.look(50, 50, 2s) == []
+}
+
+test "the release comes before the app's cancel of a drag" {
+  var user = scrolling_with_the_pin()
   expect user.pointer.cancel_drag() == [:release("down"), :cancel_drag("pin")]
 }
 

@@ -71,6 +71,7 @@ type Session {
   is_resting: Bool = false,
   carried: Text? = none,
   pressed: Text? = none,
+  repeats: Int = 0,
   latest_click: Text = "",
   acted_at: Place? = none,  // It's none once the gaze has clearly left.
   activations: Int = 0,
@@ -112,8 +113,11 @@ fn Session.report(edit self, position: Point?) {
   @was_seen = position is not none
 
   frame = @pointer.feed(Sample { at: @now, position })
-  expect frame.rings.all(ring => 0.0 < ring.progress < 1.0)
-  by_dwell = frame.actions.filter(action => action is not :release(_))
+  for ring in frame.rings {
+    expect 0.0 < ring.progress < 1.0 or (ring.purpose is :repeat and ring.progress == 0.0)
+  }
+
+  by_dwell = frame.actions.filter(action => action is not :repeat(_, _) | :release(_))
   @check_place(frame, by_dwell)
   if not by_dwell.is_empty() {
     expect @was_seen and @seen_since_action >= (if @is_resting { 1500ms } else { 600ms })
@@ -132,6 +136,7 @@ fn Session.check_place(edit self, frame: Frame, by_dwell: [Action]) {
     @acted_at = none
   }
 
+  if frame.actions is [:repeat(_, _), ..] { @acted_at = Place { cursor, gaze } }
   if by_dwell.is_empty() { return }
   if @acted_at is some(place) and by_dwell is not [:magnify(_)] {
     expect @pointer.targets.any(
@@ -145,7 +150,7 @@ fn Session.check_place(edit self, frame: Frame, by_dwell: [Action]) {
 fn Session.carry_out(edit self, actions: [Action]) {
   for action in actions {
     expect @is_resting == (action is :wake)
-    expect (@pressed is not none) == (action is :release(_))
+    expect (@pressed is not none) == (action is :repeat(_, _) | :release(_))
     match action {
       :click(id) => {
         expect @carried is none
@@ -162,7 +167,12 @@ fn Session.carry_out(edit self, actions: [Action]) {
       :wake => @is_resting = false
       :press(id) => {
         @pressed = id
+        @repeats = 0
         @latest_click = id
+      }
+      :repeat(id, number) => {
+        @repeats += 1
+        expect @pressed == id and number == @repeats
       }
       :release(id) => expect @pressed.take() == id
     }
