@@ -23,6 +23,7 @@ pub type Settings = tuning.Settings
 pub type Distance = tuning.Distance
 pub type Dwell = tuning.Dwell
 pub type Span = tuning.Span
+pub type Limit = tuning.Limit
 pub type Fraction = tuning.Fraction
 pub type Sample = gaze.Sample
 pub type Motion = gaze.Motion
@@ -103,7 +104,7 @@ pub type Pointer {
 pub fn Pointer.new(settings: Settings = Settings {}) -> Pointer { Pointer { settings } }
 
 // Replaces the layout. Where targets overlap, a later one is on top. A target that keeps its id
-// and role keeps its progress, even if it has moved.
+// and role keeps its progress and stays pressed, even if it has moved.
 pub fn Pointer.set_targets(edit self, take targets: List<Target>) fails LayoutError {
   claim succeeds == is_valid_layout(old targets)
   claim if fails { identical(self, old self) } else { identical(@targets, old targets) }

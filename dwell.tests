@@ -566,9 +566,16 @@ test "a target's own dwell neither delays nor hastens magnification" {
   expect user.look(100, 50, 10ms) is [:magnify(_)]
 }
 
-test "a magnified target keeps its role and its own dwell" {
+test "a magnified target keeps its role, and its own dwell, interval and limit" {
   request = Magnification { between: ["a", "b"], area: Rect(20.0, -30.0, 160.0, 160.0) }
-  target = Target { ..tile("a", 0, 0), role: each(Role.all), dwell: 2s }
+  target = Target {
+    ..tile("a", 0, 0),
+    role: each(Role.all),
+    dwell: 2s,
+    repeat_interval: 50ms,
+    repeat_limit: 3,
+  }
+
   expect request.layout([target], Rect(100.0, 200.0, 480.0, 320.0))
     == [Target { ..target, bounds: Rect(100.0, 260.0, 240.0, 200.0) }]
 }

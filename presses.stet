@@ -26,12 +26,14 @@ pub fn Press.gather(edit self, time: Span, now: Duration, settings: Settings) ->
   left_over = @gathered - full
   @repeats += 1
   @gathered = if left_over < @needed(settings) { left_over } else { 0s }
+  @end_at_limit()
   true
 }
 
 // All the time that the next repeat takes.
 pub fn Press.needed(self, settings: Settings) -> Dwell {
-  if @repeats == 0 { settings.repeat_delay } else { settings.repeat_interval }
+  if @repeats == 0 { return settings.repeat_delay }
+  @target.repeat_interval else settings.repeat_interval
 }
 
 pub fn Press.should_release(self, now: Duration, settings: Settings) -> Bool {
@@ -42,7 +44,12 @@ pub fn Press.follow_layout(edit self, layout: [Target]) {
   if layout.first_where(target => target.id == @target.id) is some(moved)
       and moved.role is :repeater {
     @target = moved
+    @end_at_limit()
   } else {
     @is_over = true
   }
+}
+
+fn Press.end_at_limit(edit self) {
+  if @target.repeat_limit is some(limit) and @repeats >= limit { @is_over = true }
 }

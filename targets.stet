@@ -1,6 +1,6 @@
 // Says what can be chosen, and when.
 import ./geometry { Rect }
-import ./tuning { Dwell, Settings }
+import ./tuning { Dwell, Limit, Settings }
 
 pub type Role =
   | button
@@ -18,7 +18,9 @@ pub data Target {
   id: Text,
   bounds: Rect,
   role: Role = :button,
-  dwell: Dwell? = none,  // If it's given, it replaces the dwell in the settings.
+  dwell: Dwell? = none,            // If it's given, it replaces the dwell in the settings.
+  repeat_interval: Dwell? = none,  // So does this. Only a repeater uses it, or the limit.
+  repeat_limit: Limit? = none,     // The most repeats that one press may give.
 }
 
 // A target that isn't live is ignored altogether, so it neither rivals nor covers one that is.

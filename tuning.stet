@@ -1,6 +1,7 @@
 pub type Distance = F64 where it > 0.0 and it.is_finite()
 pub type Span = Duration where it >= 0s
 pub type Dwell = Duration where it > 0s
+pub type Limit = Int where it >= 1
 pub type Fraction = F64 where 0.0 <= it <= 1.0
 
 // The defaults suit a consumer eye tracker on a desktop screen, with distances in pixels.

@@ -258,3 +258,64 @@ test "a refused layout doesn't end a press, and a refused sample doesn't lose a 
   user.now = 1010ms
   expect user.look(50, 50, 10ms) == [:release("down")]
 }
+
+test "a target's own interval and limit apply, afresh for each press" {
+  var user = User([Target { ..down, repeat_interval: 50ms, repeat_limit: 3 }])
+  expect user.timed(50, 50, 5s) == [
+    (710ms, :press("down")),
+    (1310ms, :repeat("down", 1)),
+    (1360ms, :repeat("down", 2)),
+    (1410ms, :repeat("down", 3)),
+    (1410ms, :release("down")),
+  ]
+
+  expect user.rings() == "" and user.look(500, 500, 200ms) == []
+  expect user.look(50, 50, 5s).count(action => action is :repeat(_, _)) == 3
+}
+
+test "a limit of one gives one repeat" {
+  var user = pressing([Target { ..down, repeat_limit: 1 }])
+  expect user.timed(50, 50, 5s) == [(1310ms, :repeat("down", 1)), (1310ms, :release("down"))]
+}
+
+test "other roles ignore an interval and a limit" {
+  role = each(Role.all.filter(role => role is not :repeater))
+  plain = Target { ..down, role }
+  var user = User([Target { ..plain, repeat_interval: 50ms, repeat_limit: 1 }])
+  var other = User([plain])
+  expect user.timed(50, 50, 5s) == other.timed(50, 50, 5s)
+}
+
+// Has had two repeats, and 90 ms toward the third, when the layout changes at 1,600 ms.
+fn changed_to(target: Target) -> User {
+  var user = pressing([Target { ..down, repeat_limit: 3 }])
+  expect user.timed(50, 50, 600ms) == repeats([1310ms, 1510ms])
+  user.pointer.set_targets([target])
+  user
+}
+
+test "a new interval and a higher limit apply to the count and the time so far" {
+  var user = changed_to(Target { ..down, repeat_interval: 100ms, repeat_limit: 4 })
+  expect user.timed(50, 50, 5s)
+    == [(1610ms, :repeat("down", 3)), (1710ms, :repeat("down", 4)), (1710ms, :release("down"))]
+}
+
+test "an interval that's shortened to less than was gathered waits for a sample with time" {
+  var user = changed_to(Target { ..down, repeat_interval: 30ms })
+  expect user.blink(10ms) + user.look(50, 50, 10ms) == [] and user.rings() == "down 100+"
+  expect user.timed(50, 50, 40ms) == [(1630ms, :repeat("down", 3)), (1660ms, :repeat("down", 4))]
+}
+
+test "a limit that's lowered to the count or below releases, even if it's raised again" {
+  var user = changed_to(Target { ..down, repeat_interval: 1ms, repeat_limit: each(1, 2) })
+  if each(true, false) { user.pointer.set_targets([down]) }
+  expect user.timed(50, 50, 5s) == [(1610ms, :release("down"))]
+}
+
+test "a repeat that's due doesn't come after a layout has ended the press" {
+  var user = User([down])
+  expect user.look(50, 50, 1300ms) == [:press("down")]
+  user.pointer.set_targets([Target { ..down, role: :button }])
+  user.pointer.set_targets([down])
+  expect user.timed(50, 50, 5s) == [(1310ms, :release("down"))]
+}
