@@ -50,6 +50,17 @@ test "a stare at the line between two keys types neither" {
   expect typist.look(Point(key_size, key_size / 2.0), 5s) is [:magnify(_)]
 }
 
+test "a stare at a repeater presses it once, and repeats no faster than it should" {
+  var typist = Typist(each(0..5), each(33ms, 8ms, 1ms))
+  typist.pointer.set_targets(keyboard().map(key => Target { ..key, role: :repeater }))
+  actions = typist.look(keyboard()[5].bounds.center(), 10s)
+  expect actions.first() == :press("5")
+  for at, action in actions[1..] { expect action == :repeat("5", at + 1) }
+
+  // A perfect tracker gives 44, and each wild sample pauses them a little.
+  expect 36 <= actions.size - 1 <= 44
+}
+
 test "reading the keys types nothing" {
   var typist = Typist(each(0..5), each(33ms, 8ms))
   for glance in 0..100 {

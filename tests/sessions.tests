@@ -244,17 +244,14 @@ test "after any action, what lies under it waits until the gaze has clearly left
   top: Role,
   slips: List<(Slip, Slip, Tenths, List<Event>)>,
 ) {
-  var session = Session(0), spot = Point(0.0, 0.0)
-  session.fixate(spot, 20)
+  var session = Session(0)
+  session.fixate(Point(0.0, 0.0), 20)
   for (column, row) in opening {
-    point = Point(F64(column) * 60.0, F64(row) * 60.0)
-    before = session.activations
-    session.fixate(point, 20)
-    if session.activations > before { spot = point }
+    session.fixate(Point(F64(column) * 60.0, F64(row) * 60.0), 20)
   }
 
   // The opening may have ended with a look elsewhere, which leaves nothing to wait for.
-  if session.acted_at is none { return }
+  spot = session.acted_at?.gaze else return
   opened = session.activations
   for (across, down, tenths, events) in slips {
     session.pointer.set_targets(pages(top))
