@@ -8,6 +8,9 @@ const screen: List<Target> = [
   Target { id: "redo", bounds: Rect(318.0, 60.0, 18.0, 18.0) },
   Target { id: "photo", bounds: Rect(40.0, 240.0, 200.0, 160.0), role: :draggable },
   Target { id: "album", bounds: Rect(400.0, 200.0, 360.0, 240.0), role: :drop_zone },
+  Target { id: "down", bounds: Rect(400.0, 500.0, 100.0, 80.0), role: :repeater },
+  Target { id: "shrink", bounds: Rect(700.0, 60.0, 18.0, 18.0), role: :repeater, repeat_limit: 2 },
+  Target { id: "grow", bounds: Rect(718.0, 60.0, 18.0, 18.0), role: :repeater, repeat_limit: 2 },
   Target { id: "pause", bounds: Rect(660.0, 500.0, 100.0, 80.0), role: :rest },
   Target { id: "resume", bounds: Rect(660.0, 500.0, 100.0, 80.0), role: :wake },
 ]
@@ -21,13 +24,16 @@ fn App.on_sample(edit self, sample: Sample) {
   // A real app would also draw frame.cursor and frame.rings.
   frame = @pointer.feed(sample)
   for action in frame.actions { Console.print("  {sample.at}: {@carry_out(action)}") }
+
+  // A choice closes the magnifier, but a press keeps it open until the release. Only the last
+  // action decides, since a release can come just before another action in the same view.
+  if frame.actions.last() is some(last) and last is not :magnify(_) | :press(_) | :repeat(_, _) {
+    @magnified = none
+    @pointer.set_targets(screen)
+  }
 }
 
 fn App.carry_out(edit self, action: Action) -> Text {
-  // Any action closes the magnifier.
-  magnified = @magnified.take()
-  @pointer.set_targets(screen)
-
   match action {
     :click(id) => {
       // This app has no way to hear that a click was a mistake, so it confirms each one at once.
@@ -36,13 +42,13 @@ fn App.carry_out(edit self, action: Action) -> Text {
     }
     :pick_up(id) => "pick up {id}"
     :drop(drop) => {
-      at = magnified.map(request => request.on_screen(drop.at, magnifier_view)) else drop.at
+      at = @magnified.map(request => request.on_screen(drop.at, magnifier_view)) else drop.at
       "drop {drop.item} on {drop.zone} at {rounded(at)}"
     }
     :cancel_drag(id) => "put {id} back"
     :magnify(asked) => {
       // The look may have been inside the magnifier, at targets that are still too close.
-      request = magnified.map(outer => asked.within(outer, magnifier_view)) else asked
+      request = @magnified.map(outer => asked.within(outer, magnifier_view)) else asked
       @pointer.set_targets(request.layout(screen, magnifier_view))
       @magnified = request
       "magnify {request.between.join(" and ")}"
@@ -92,9 +98,14 @@ fn main() {
   person.look_at("redo", 1s)
   person.look_at("redo", 1s)
 
-  Console.print("She looks at the photo, and then at the album.")
+  Console.print("She looks at the photo, scrolls down with it, and then looks at the album.")
   person.look_at("photo", 1s)
+  person.look_at("down", 1800ms)
   person.look_at("album", 1s)
+
+  Console.print("She finds the tiny Grow in the magnifier, and stares at it for 5 s.")
+  person.look_at("grow", 2s)
+  person.look_at("grow", 5s)
 
   Console.print("She pauses, gazes at Like and the photo, and resumes.")
   person.look_at("pause", 1s)

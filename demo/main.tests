@@ -1,3 +1,4 @@
+import dwell { Settings }
 import system { FakeLog, FakeStdout }
 
 test "Ada does all that she meant to, and nothing else" {
@@ -9,14 +10,24 @@ test "Ada does all that she meant to, and nothing else" {
     "magnify undo and redo",
     "click redo, and the offset is now (-1, -6)",
     "pick up photo",
-    "drop photo on album at (581, 323)",
+    "press down",
+    "repeat 1 of down",
+    "repeat 2 of down",
+    "repeat 3 of down",
+    "release down",
+    "drop photo on album at (581, 328)",
+    "magnify shrink and grow",
+    "press grow",
+    "repeat 1 of grow",
+    "repeat 2 of grow",
+    "release grow",
     "rest",
     "wake",
   ]
 }
 
-fn Person.new() -> Person {
-  var pointer = Pointer()
+fn Person.new(settings: Settings = Settings {}) -> Person {
+  var pointer = Pointer(settings)
   pointer.set_targets(screen)
   Person { app: App { pointer } }
 }
@@ -51,4 +62,31 @@ test "each magnification enlarges the part of the screen that was looked at" (lo
     expect person.app.pointer.targets.map(target => target.id) == request.between
     shown = line.clipped_to(request.area)
   }
+}
+
+fn Person.stare(edit self, x: F64, y: F64, duration: Duration) {
+  for _ in 0..duration / 20ms { @report(Point(x, y)) }
+}
+
+test "the magnifier stays open until the last release, even from one repeater to the next" {
+  var stdout = FakeStdout.new(), person = Person(Settings { longest_blink: 2s })
+  with Console = edit stdout {
+    // The line between Shrink and Grow is then at the center of the view, (380, 300).
+    person.stare(718.0, 69.0, 1s)
+    person.stare(355.0, 300.0, 1s)
+    person.stare(405.0, 300.0, 1400ms)
+    expect person.app.magnified is not none
+    person.stare(405.0, 300.0, 200ms)
+    expect person.app.magnified is none and person.app.pointer.targets == screen
+  }
+
+  expect stdout.out.utf8_lossy().lines() == [
+    "  720ms: magnify shrink and grow",
+    "  1.72s: press shrink",
+    "  2.72s: release shrink",
+    "  2.72s: press grow",
+    "  3.32s: repeat 1 of grow",
+    "  3.52s: repeat 2 of grow",
+    "  3.52s: release grow",
+  ]
 }
