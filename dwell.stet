@@ -100,6 +100,9 @@ pub type Pointer {
   }
   claim every pub method except [feed, confirm, forget_offset] { identical(@drift, old @drift) }
   claim @drift.is_within(@settings.largest_offset)
+  claim if @press is some(press) {
+    @mode is not :resting and (press.is_over or @latch.spent?.target.id == press.target.id)
+  }
 
 pub fn Pointer.new(settings: Settings = Settings {}) -> Pointer { Pointer { settings } }
 
@@ -167,8 +170,8 @@ pub fn Pointer.feed(edit self, sample: Sample) -> Frame fails OutOfOrder {
 
   claim if succeeds { identical(@gaze.previous, some(sample)) }
   claim @charges.grew_by_at_most(old @charges, seen)
-  claim if succeeds and result.actions.size > 0 {
-    seen > 0s and (old self).is_earned(result.actions, seen) and @charges.entries.size == 0
+  claim if succeeds and chosen(result.actions).size > 0 {
+    seen > 0s and (old self).is_earned(chosen(result.actions), seen) and @charges.entries.size == 0
   }
 
   // A look that holds and isn't spent gives all of its time to each candidate, and acts as soon as
@@ -176,7 +179,7 @@ pub fn Pointer.feed(edit self, sample: Sample) -> Frame fails OutOfOrder {
   claim if succeeds and (old @gaze).is_continued_by(sample, @settings) { result.motion is :steady }
   claim if succeeds
       and (old @gaze).is_continued_by(sample, @settings)
-      and result.actions.size == 0
+      and chosen(result.actions).size == 0
       and not (old @latch.is_closed or result.is_spent) {
     result.cursor is some(cursor) and @is_still_filling(old self, cursor, seen)
   }
@@ -214,18 +217,23 @@ pub fn Pointer.feed(edit self, sample: Sample) -> Frame fails OutOfOrder {
   }
 
   // A look with one candidate can only activate it, and one with more can only magnify.
-  claim if succeeds and result.actions.size > 0 {
+  claim if succeeds and chosen(result.actions).size > 0 {
     result.cursor is some(cursor)
-      and is_answer_to(aim.candidates(old @targets, old @mode, cursor, @settings), result.actions)
+      and is_answer_to(
+        aim.candidates(old @targets, old @mode, cursor, @settings),
+        chosen(result.actions),
+      )
   }
 
-  claim if succeeds and result.actions is [:magnify(request)] {
+  claim if succeeds and chosen(result.actions) is [:magnify(request)] {
     result.cursor is some(cursor)
       and request.is_about(aim.candidates(@targets, @mode, cursor, @settings), cursor, @settings)
   }
 
   // The choice that can be confirmed is the latest target to fire, with the uncorrected gaze.
-  claim if succeeds and result.actions.size > 0 and result.actions is not [:magnify(_)] {
+  claim if succeeds
+      and chosen(result.actions).size > 0
+      and chosen(result.actions) is not [:magnify(_)] {
     @latch.spent is some(spent)
       and @gaze.position() is some(position)
       and @drift.awaits(spent.target, position)
@@ -235,16 +243,20 @@ pub fn Pointer.feed(edit self, sample: Sample) -> Frame fails OutOfOrder {
 
   // Acting closes the latch, nothing acts while it's closed, and only a steady look changes it.
   claim if succeeds { result.is_spent == @latch.is_closed }
-  claim if succeeds and result.actions.size > 0 {
-    not old @latch.is_closed and @has_latched(result.actions)
+  claim if succeeds and chosen(result.actions).size > 0 {
+    not old @latch.is_closed
+      and @gaze.position() is some(position)
+      and @has_latched(position, chosen(result.actions))
   }
 
   claim if @gaze.motion is not :steady { identical(@latch, old @latch) }
 
   // Whatever fires, it doesn't lie under the last action, unless the gaze has clearly left there.
-  claim if succeeds and result.actions.size > 0 and result.actions is not [:magnify(_)] {
+  claim if succeeds
+      and chosen(result.actions).size > 0
+      and chosen(result.actions) is not [:magnify(_)] {
     @gaze.position() is some(position) and any target in @targets {
-      is_for(result.actions, target) and not (old @latch).holds(target, position, @settings)
+      is_for(chosen(result.actions), target) and not (old @latch).holds(target, position, @settings)
     }
   }
 
@@ -271,7 +283,15 @@ pub fn Pointer.feed(edit self, sample: Sample) -> Frame fails OutOfOrder {
     actions = @watch(point, interval, sample.at)
   }
 
-  if @press is some(press) and press.should_release(sample.at, @settings) { actions += @release() }
+  spec unreleased = actions
+  if @press is some(press) and press.should_release(sample.at, @settings) {
+    prove actions is [] | [:repeat(_, _)]
+    actions += @release()
+    prove actions is [:release(_)] | [:repeat(_, _), :release(_)]
+  }
+
+  prove identical(chosen(actions), chosen(unreleased))
+  prove is_allowed(old @mode, actions, @mode)
   cursor = position.map(point => @drift.correct(point))
   var rings = @charges.entries.map(charge => @ring(charge))
   if @press is some(press) {
@@ -350,10 +370,14 @@ fn Pointer.watch(
   interval: gaze.Interval,
   now: Duration,
 ) -> List<Action> {
+  claim is_allowed(old @mode, result, @mode)
+  claim is_paired(old @press, result, @press)
+  claim if chosen(result).size > 0 and @press is some(press) { press.is_new(now) }
   claim @charges.grew_by_at_most(old @charges, interval.steady)
-  claim if result.size > 0 {
-    (old self).is_earned(result, interval.steady)
-      and is_answer_to((old self).watched_from(position), result)
+  claim if chosen(result).size > 0 {
+    interval.steady > 0s
+      and (old self).is_earned(chosen(result), interval.steady)
+      and is_answer_to((old self).watched_from(position), chosen(result))
       and @charges.entries.size == 0
   }
 
@@ -367,9 +391,32 @@ fn Pointer.watch(
   claim if @latch.is_closed { @charges.is_drained(old @charges, [], interval.tracked) }
   claim @charges.is_drained(old @charges, (old self).watched_from(position), interval.tracked)
   claim if interval.steady > 0s
-      and result.size == 0
+      and chosen(result).size == 0
       and not (old @latch.is_closed or @latch.is_closed) {
     @is_still_filling(old self, @drift.correct(position), interval.steady)
+  }
+
+  claim if @mode is :dragging(_) and old @charges.entries.size == 0 and @charges.entries.size > 0 {
+    identical(@drop_spot, some(@drift.correct(position)))
+  }
+
+  claim if interval.tracked == 0s and interval.steady == 0s {
+    @charges.entries.size <= old @charges.entries.size
+      and (@charges.keeps(old @charges) or @mode is :dragging(_))
+  }
+
+  claim if chosen(result) is [:magnify(request)] {
+    request.is_about(@watched_from(position), @drift.correct(position), @settings)
+  }
+
+  claim if chosen(result).size > 0 and chosen(result) is not [:magnify(_)] {
+    @latch.spent is some(spent) and @drift.awaits(spent.target, position)
+  } else {
+    identical(@drift, old @drift)
+  }
+
+  claim if chosen(result).size > 0 {
+    not old @latch.is_closed and @has_latched(position, chosen(result))
   }
 
   cursor = @drift.correct(position)
@@ -398,7 +445,11 @@ fn Pointer.watch(
   if watched is [target] {
     @latch = Latch.closed_at(position, cursor, target)
     @drift.note_choice(target, position, aim.is_partly_covered(target, @targets, @mode, @settings))
-    return released + @activate(target, cursor, now)
+    activated = @activate(target, cursor, now)
+    prove identical(chosen(released + activated), activated)
+    prove is_allowed(old @mode, released + activated, @mode)
+    prove is_paired(old @press, released + activated, @press)
+    return released + activated
   }
 
   @latch = Latch.closed_at(position, cursor, none)
@@ -419,6 +470,11 @@ fn Pointer.restart_drop_if_moved(edit self, cursor: Point) {
 }
 
 fn Pointer.activate(edit self, target: Target, cursor: Point, now: Duration) -> List<Action> {
+  proved require @press is none and target.is_live(@mode) and @latch.spent?.target.id == target.id
+  claim is_for(result, target) and is_allowed(old @mode, result, @mode)
+  claim starts_press(result, @press)
+  claim if @press is some(press) { press.is_new(now) and identical(press.target, target) }
+
   match target.role {
     :button => [:click(target.id)]
     :draggable if @mode is :dragging(_) => @cancel_drag()
@@ -442,6 +498,8 @@ fn Pointer.activate(edit self, target: Target, cursor: Point, now: Duration) -> 
 
 // Attention that was gathered in one mode means nothing in another.
 fn Pointer.enter(edit self, mode: Mode) {
+  proved require mode is not :resting or @press is none
+
   @mode = mode
   @charges = Charges()
 }
@@ -481,25 +539,64 @@ spec fn is_valid_layout(targets: [Target]) -> Bool {
   }
 }
 
+// What a dwell or a call chose to do, which is all but its repeat and its release.
+spec fn chosen(actions: [Action]) -> [Action] {
+  match actions {
+    [:repeat(_, _)] | [:repeat(_, _), :release(_)] => []
+    [:release(_), ..] => actions[1..]
+    else => actions
+  }
+}
+
 // All that one call may return in each mode, and the mode that it then has to leave.
 spec fn is_allowed(before: Mode, actions: [Action], after: Mode) -> Bool {
   if actions.size == 0 { return after == before }
   match before {
     :resting => actions is [:wake] and after is :pointing
-    :pointing => match actions {
-      [:click(_)] | [:magnify(_)] => after is :pointing
+    :pointing => match chosen(actions) {
+      [] | [:click(_)] | [:press(_)] | [:magnify(_)] => after is :pointing
       [:pick_up(picked)] => after is :dragging(item) and item == picked
       [:rest] => after is :resting
       else => false
     }
-    :dragging(item) => match actions {
-      [:magnify(_)] => after == before
+    :dragging(item) => match chosen(actions) {
+      [] | [:press(_)] | [:magnify(_)] => after == before
       [:drop(drop)] => drop.item == item and after is :pointing
       [:cancel_drag(returned)] => returned == item and after is :pointing
       [:cancel_drag(returned), :rest] => returned == item and after is :resting
       else => false
     }
   }
+}
+
+// All that one call may do with a press. Only the target that's pressed repeats, with the next
+// number, and it stays pressed until its release, which comes before anything that's chosen.
+spec fn is_paired(before: Press?, actions: [Action], after: Press?) -> Bool {
+  press = before else return starts_press(actions, after)
+  id = press.target.id
+  next = press.repeats + 1
+  match actions {
+    [] => after is some(kept) and kept.target.id == id and kept.repeats == press.repeats
+    [:repeat(repeated, number)] => repeated == id
+      and number == next
+      and after is some(kept)
+      and kept.target.id == id
+      and kept.repeats == next
+    [:repeat(repeated, number), :release(released)] =>
+      repeated == id and number == next and released == id and after is none
+    [:release(released), ..] => released == id and starts_press(actions[1..], after)
+    else => false
+  }
+}
+
+// The same, when nothing is pressed.
+spec fn starts_press(actions: [Action], after: Press?) -> Bool {
+  if actions is [:press(id)] {
+    return after is some(press) and press.target.id == id and press.repeats == 0
+  }
+
+  after is none
+    and every action in actions { action is not :press(_) | :repeat(_, _) | :release(_) }
 }
 
 // Whether this much more time completes the dwell of a target that these actions are for.
@@ -540,6 +637,7 @@ spec fn is_for(actions: [Action], target: Target) -> Bool {
     [:drop(drop)] => target.id == drop.zone and target.role is :drop_zone
     [:rest] | [:cancel_drag(_), :rest] => target.role is :rest
     [:wake] => target.role is :wake
+    [:press(id)] => target.id == id and target.role is :repeater
     else => false
   }
 }
@@ -552,9 +650,8 @@ spec fn is_answer_to(watched: [Target], actions: [Action]) -> Bool {
   }
 }
 
-spec fn Pointer.has_latched(self, actions: [Action]) -> Bool {
+spec fn Pointer.has_latched(self, position: Point, actions: [Action]) -> Bool {
   @latch.is_closed
-    and @gaze.position() is some(position)
     and identical(@latch.spot, some(Anchor { point: position }))
     and identical(@latch.hold, some(Hold { cursor: @drift.correct(position), gaze: position }))
     and (actions is [:magnify(_)]
@@ -572,13 +669,16 @@ spec fn Pointer.respects_latch(
   after: Latch,
 ) -> Bool {
   watched = aim.candidates(@targets, @mode, cursor, @settings)
-  if actions.size == 0 and after.is_closed and not @latch.may_cover(position, watched, @settings) {
+  has_chosen = chosen(actions).size > 0
+  if not has_chosen and after.is_closed and not @latch.may_cover(position, watched, @settings) {
     return false
   }
 
-  if @latch.covers(position, watched, @settings) and not (actions.size == 0 and after.is_closed) {
+  if @latch.covers(position, watched, @settings) and (has_chosen or not after.is_closed) {
     return false
   }
 
-  actions.size > 0 or after.remembers(@latch, position, watched, time, @settings)
+  has_chosen
+    or actions is [:repeat(_, _), ..]
+    or after.remembers(@latch, position, watched, time, @settings)
 }

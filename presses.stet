@@ -53,3 +53,9 @@ pub fn Press.follow_layout(edit self, layout: [Target]) {
 fn Press.end_at_limit(edit self) {
   if @target.repeat_limit is some(limit) and @repeats >= limit { @is_over = true }
 }
+
+// The claims in dwell.stet are written in terms of these definitions, which are never compiled.
+
+pub spec fn Press.is_new(self, now: Duration) -> Bool {
+  @last_gain == now and @repeats == 0 and @gathered == 0s and not @is_over
+}
