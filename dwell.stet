@@ -100,8 +100,13 @@ pub type Pointer {
   }
   claim every pub method except [feed, confirm, forget_offset] { identical(@drift, old @drift) }
   claim @drift.is_within(@settings.largest_offset)
+  claim every pub method except [feed, set_targets, restart_tracking, rest, cancel_drag, release] {
+    identical(@press, old @press)
+  }
   claim if @press is some(press) {
-    @mode is not :resting and (press.is_over or @latch.spent?.target.id == press.target.id)
+    press.is_within_limit()
+      and @mode is not :resting
+      and (press.is_over or @latch.spent?.target.id == press.target.id)
   }
 
 pub fn Pointer.new(settings: Settings = Settings {}) -> Pointer { Pointer { settings } }
@@ -125,6 +130,14 @@ pub fn Pointer.set_targets(edit self, take targets: List<Target>) fails LayoutEr
     @latch.spent is some(spent)
       and ((any target in @targets { identical(target, spent.target) })
         or (identical(spent, before) and @targets.all(target => target.id != before.target.id)))
+  }
+
+  // A press only changes by taking its target's new values, or by coming to its end.
+  claim if succeeds {
+    match (old @press, @press) {
+      (some(before), some(press)) => press.follows_layout(before, @targets)
+      (before, press) => before is none and press is none
+    }
   }
 
   check_layout(targets)
@@ -269,6 +282,28 @@ pub fn Pointer.feed(edit self, sample: Sample) -> Frame fails OutOfOrder {
       and (old self).respects_latch(position, cursor, seen, result.actions, @latch)
   }
 
+  // A press is released once, and only repeats before that. It starts with nothing gathered.
+  claim if succeeds { is_paired(old @press, result.actions, @press) }
+  claim if succeeds and chosen(result.actions).size > 0 and @press is some(press) {
+    press.is_new(sample.at) and any target in @targets { identical(target, press.target) }
+  }
+
+  // A press gains no time but what was seen of a steady look at just its target, and gains all of
+  // that while the look holds. Any other sample leaves it as it was, or releases it for a reason.
+  claim if succeeds and old @press is some(press) {
+    is_watched = result.motion is :steady
+      and result.cursor is some(cursor)
+      and press.is_alone_in(aim.candidates(old @targets, old @mode, cursor, @settings))
+    (is_watched and seen > 0s and @has_gathered(press, seen, sample.at, result.actions))
+      or (not (is_watched and (old @gaze).is_continued_by(sample, @settings))
+        and @has_paused(press, sample.at, result.actions))
+  }
+
+  // A repeat is the last action for what's spent and held.
+  claim if succeeds and result.actions is [:repeat(_, _), ..] {
+    @gaze.position() is some(position) and @has_latched(position, result.actions[..1])
+  }
+
   if @gaze.previous is some(previous) and sample.at < previous.at {
     fail OutOfOrder { at: sample.at, previous: previous.at }
   }
@@ -323,6 +358,7 @@ pub fn Pointer.forget_offset(edit self) {
 // the actions to carry out.
 pub fn Pointer.rest(edit self) -> List<Action> {
   claim is_allowed(old @mode, result, @mode) and @mode is :resting
+  claim is_paired(old @press, result, @press) and @press is none
 
   if @mode is :resting { return [] }
   var actions = @release() + @cancel_drag()
@@ -333,6 +369,7 @@ pub fn Pointer.rest(edit self) -> List<Action> {
 
 pub fn Pointer.wake(edit self) -> List<Action> {
   claim is_allowed(old @mode, result, @mode) and @mode is not :resting
+  claim is_paired(old @press, result, @press)
 
   if @mode is not :resting { return [] }
   @enter(:pointing)
@@ -341,6 +378,12 @@ pub fn Pointer.wake(edit self) -> List<Action> {
 
 pub fn Pointer.cancel_drag(edit self) -> List<Action> {
   claim is_allowed(old @mode, result, @mode) and @mode is not :dragging(_)
+  claim is_paired(old @press, result, @press)
+  claim if result.size == 0 {
+    identical(@press, old @press)
+  } else {
+    chosen(result) is [:cancel_drag(_)]
+  }
 
   :dragging(item) = copy @mode else return []
   @enter(:pointing)
@@ -350,6 +393,13 @@ pub fn Pointer.cancel_drag(edit self) -> List<Action> {
 // Lets go of the repeater that's pressed, if there is one. To press it again, the user still has to
 // look away.
 pub fn Pointer.release(edit self) -> List<Action> {
+  claim @press is none
+  claim if old @press is some(before) {
+    result is [:release(id)] and id == before.target.id
+  } else {
+    result.size == 0
+  }
+
   press = @press.take() else return []
   [:release(press.target.id)]
 }
@@ -357,6 +407,7 @@ pub fn Pointer.release(edit self) -> List<Action> {
 // Call this if the tracker restarts, since its next sample may then have any time.
 pub fn Pointer.restart_tracking(edit self) {
   claim @charges.entries.size == 0 and identical(@gaze, Gaze())
+  claim identical(@press, (old @press).map(press => Press { ..press, is_over: true }))
 
   @gaze = Gaze()
   @charges = Charges()
@@ -372,7 +423,25 @@ fn Pointer.watch(
 ) -> List<Action> {
   claim is_allowed(old @mode, result, @mode)
   claim is_paired(old @press, result, @press)
-  claim if chosen(result).size > 0 and @press is some(press) { press.is_new(now) }
+  claim if chosen(result).size > 0 and @press is some(press) {
+    press.is_new(now) and any target in @targets { identical(target, press.target) }
+  }
+
+  claim if old @press is some(press) and chosen(result).size == 0 {
+    @press is some(after)
+      and if interval.steady > 0s and press.is_alone_in((old self).watched_from(position)) {
+        @latch.is_closed and after.has_gained(press, interval.steady, now, @settings)
+      } else {
+        identical(after, Press { ..press, is_over: press.is_over or @latch.spent is none })
+      }
+  }
+
+  claim if old @press is some(press) and chosen(result).size > 0 {
+    not press.is_alone_in((old self).watched_from(position))
+  }
+
+  claim if result is [:repeat(_, _), ..] { result.size == 1 and @has_latched(position, result) }
+  claim if result is [:release(_), ..] { result.size > 1 }
   claim @charges.grew_by_at_most(old @charges, interval.steady)
   claim if chosen(result).size > 0 {
     interval.steady > 0s
@@ -599,6 +668,39 @@ spec fn starts_press(actions: [Action], after: Press?) -> Bool {
     and every action in actions { action is not :press(_) | :repeat(_, _) | :release(_) }
 }
 
+// Whether the press has had this much more time, in a look that's spent. It's only released if that
+// brought it to its limit.
+spec fn Pointer.has_gathered(
+  self,
+  before: Press,
+  time: Duration,
+  now: Duration,
+  actions: [Action],
+) -> Bool {
+  @latch.is_closed
+    and chosen(actions).size == 0
+    and if @press is some(press) {
+      not press.is_over and press.has_gained(before, time, now, @settings)
+    } else {
+      actions is [:repeat(_, number), :release(_)]
+        and before.is_due(time, @settings)
+        and before.target.repeat_limit == number
+    }
+}
+
+// Whether a press that was brought no time is released if it should be, and is otherwise as it was.
+spec fn Pointer.has_paused(self, before: Press, now: Duration, actions: [Action]) -> Bool {
+  has_looked_away = @gaze.motion is :steady and @latch.spent is none
+  if before.is_over
+      or has_looked_away
+      or now - before.last_gain > @settings.longest_blink
+      or chosen(actions).size > 0 {
+    actions is [:release(_), ..]
+  } else {
+    actions.size == 0 and identical(@press, some(before))
+  }
+}
+
 // Whether this much more time completes the dwell of a target that these actions are for.
 spec fn Pointer.is_earned(self, actions: [Action], time: Duration) -> Bool {
   any target in @targets {
@@ -637,7 +739,7 @@ spec fn is_for(actions: [Action], target: Target) -> Bool {
     [:drop(drop)] => target.id == drop.zone and target.role is :drop_zone
     [:rest] | [:cancel_drag(_), :rest] => target.role is :rest
     [:wake] => target.role is :wake
-    [:press(id)] => target.id == id and target.role is :repeater
+    [:press(id)] | [:repeat(id, _)] => target.id == id and target.role is :repeater
     else => false
   }
 }

@@ -59,3 +59,62 @@ fn Press.end_at_limit(edit self) {
 pub spec fn Press.is_new(self, now: Duration) -> Bool {
   @last_gain == now and @repeats == 0 and @gathered == 0s and not @is_over
 }
+
+// Only a repeater with repeats to spare can go on being pressed.
+pub spec fn Press.is_within_limit(self) -> Bool {
+  @repeats >= 0 and (@is_over or can_repeat(@target, @repeats))
+}
+
+spec fn can_repeat(target: Target, repeats: Int) -> Bool {
+  target.role is :repeater and not (target.repeat_limit is some(limit) and limit <= repeats)
+}
+
+pub spec fn Press.is_alone_in(self, watched: [Target]) -> Bool {
+  watched.size == 1 and watched[0].id == @target.id and not @is_over
+}
+
+spec fn Press.interval(self, settings: Settings) -> Duration {
+  if @target.repeat_interval is some(own) { own } else { settings.repeat_interval }
+}
+
+// What would be left over from the next repeat after this much more time, or less than zero.
+spec fn Press.surplus(self, time: Duration, settings: Settings) -> Duration {
+  @gathered + time - if @repeats > 0 { @interval(settings) } else { settings.repeat_delay }
+}
+
+pub spec fn Press.is_due(self, time: Duration, settings: Settings) -> Bool {
+  @surplus(time, settings) >= 0s
+}
+
+// Whether it has had just this much more time, and one more repeat if that made one due.
+pub spec fn Press.has_gained(
+  self,
+  before: Press,
+  time: Duration,
+  now: Duration,
+  settings: Settings,
+) -> Bool {
+  surplus = before.surplus(time, settings)
+  identical(@target, before.target)
+    and @last_gain == now
+    and @is_over == not can_repeat(@target, @repeats)
+    and if before.is_due(time, settings) {
+      @repeats == before.repeats + 1
+        and @gathered == if surplus >= @interval(settings) { 0s } else { surplus }
+    } else {
+      @repeats == before.repeats and @gathered == before.gathered + time
+    }
+}
+
+// Whether it has kept its count and its time, and goes on just if this layout lets it repeat.
+pub spec fn Press.follows_layout(self, before: Press, layout: [Target]) -> Bool {
+  identical(self, Press { ..before, target: @target, is_over: @is_over })
+    and @target.id == before.target.id
+    and if @is_over {
+      before.is_over or every target in layout {
+        not (target.id == @target.id and can_repeat(target, @repeats))
+      }
+    } else {
+      not before.is_over and any target in layout { identical(target, @target) }
+    }
+}
