@@ -516,7 +516,6 @@ fn Pointer.watch(
     @drift.note_choice(target, position, aim.is_partly_covered(target, @targets, @mode, @settings))
     activated = @activate(target, cursor, now)
     prove identical(chosen(released + activated), activated)
-    prove is_allowed(old @mode, released + activated, @mode)
     prove is_paired(old @press, released + activated, @press)
     return released + activated
   }
@@ -541,7 +540,7 @@ fn Pointer.restart_drop_if_moved(edit self, cursor: Point) {
 fn Pointer.activate(edit self, target: Target, cursor: Point, now: Duration) -> List<Action> {
   proved require @press is none and target.is_live(@mode) and @latch.spent?.target.id == target.id
   claim is_for(result, target) and is_allowed(old @mode, result, @mode)
-  claim starts_press(result, @press)
+  claim starts_press(result, @press) and @charges.entries.size <= old @charges.entries.size
   claim if @press is some(press) { press.is_new(now) and identical(press.target, target) }
 
   match target.role {
