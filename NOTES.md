@@ -5,6 +5,10 @@
   That's as long as a button needs before it can fire again, though a held one also needs a glance
   of over 80 pixels. The alternative is to stay pressed until then, so that a look back goes on
   repeating. It only matters where `dwell` is shorter than `longest_blink`, so not by default.
+- **Should a look between a pressed target and its neighbor release it after just a blink's time?**
+  It does, as asked. But a stare wanders, so a repeater of 60 pixels that others touch is released
+  within 30 s in most simulated stares (README.md has the rates). The alternative is to wait longer
+  while the user is seen and the target is still a candidate.
 
 ## Rules that must always hold
 1. However long I keep looking at something, it's activated only once. So one continuous look
