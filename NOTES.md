@@ -1,14 +1,10 @@
 # Notes
 
 ## Open questions about the spec
-- **Should a whole dwell spent just beside a repeater release it, while it's still held?** It does.
-  That's as long as a button needs before it can fire again, though a held one also needs a glance
-  of over 80 pixels. The alternative is to stay pressed until then, so that a look back goes on
-  repeating. It only matters where `dwell` is shorter than `longest_blink`, so not by default.
-- **Should a look between a pressed target and its neighbor release it after just a blink's time?**
-  It does, as asked. But a stare wanders, so a repeater of 60 pixels that others touch is released
-  within 30 s in most simulated stares (README.md has the rates). The alternative is to wait longer
-  while the user is seen and the target is still a candidate.
+- **Should the switch fire in a look that has already acted, or on a held target?** It doesn't. The
+  ticket asks it to fire whatever I'm looking at, but doesn't lift rules 1 and 8, so they win. A
+  double letter therefore takes a glance away between the two hits. The alternative is to let each
+  hit fire, but then a switch that bounces, or a hit just after the dwell's click, would act twice.
 
 ## Rules that must always hold
 1. However long I keep looking at something, it's activated only once. So one continuous look
@@ -24,9 +20,11 @@
 9. Progress never outlasts more than a blink without tracked time.
 10. Every press is released exactly once, and its repeats come only between the two.
 11. Only time in which I'm seen looking at that target alone counts toward a repeat.
+12. The switch only fires a target that I'm seen looking at steadily.
+13. An app that never reports the switch is unaffected by it.
 
 ## Other rules that a user would notice
-- A ring starts once a look has settled, so a click takes `settle` plus `dwell`.
+- A ring starts once a look has settled, so a click by dwell takes `settle` plus `dwell`.
 - A position that isn't finite is lost tracking, and so is a silence longer than `longest_gap`.
 - All progress is cleared at any sample that brings no tracked time and comes more than
   `longest_blink` after the last one that did. So lone samples never keep it, wherever they fall.
@@ -41,14 +39,15 @@
 - The same place acts again after a look more than 80 pixels away (`look_radius` plus `wander`), a
   whole dwell away, or another action, except as the hold below says.
 - A neighbor within `look_radius` of a click needs a glance away first. Rule 1 wins over rule 5.
-- After a repeat, or a dwell that acts even by asking for magnification, a target is *held* while
-  its bounds contain the point where the cursor then was. Edges count, and so does every role,
-  whether the target was there already, or appears or moves there later.
+- After a repeat, or a dwell or the switch that acts even by asking for magnification, a target is
+  *held* while its bounds contain the point where the cursor then was. Edges count, and so does
+  every role, whether the target was there already, or appears or moves there later.
 - A held target can't fire, and a look at it alone is spent. It still rivals its neighbors, so a
   look between them can ask for magnification.
 - The hold ends when a steady gaze has been more than `look_radius` plus `wander` (80 pixels) from
-  where it was at the action, even within the target. The next repeat or action by dwell
-  replaces it. Time, lost tracking, a release and the caller's own calls don't end it.
+  where it was at the action, even within the target. The next repeat, or action by dwell or
+  by the switch, replaces it. Time, lost tracking, a release and the caller's other calls don't end
+  it.
 - A target with the same id or the same bounds as the one that fired needs a look away from it
   altogether. A look at another target counts, even if that one is held.
 - Once the gaze has been more than 80 pixels from where a target fired, even without leaving it, a
@@ -81,14 +80,29 @@
   another target's progress, which drains as usual.
 - Through a new layout, a press keeps its count and its time, and the target's new values apply.
 - The release comes at the first of these:
-  - A look away from the target, of more than 80 pixels or for a whole dwell.
+  - A look away from the target, of more than 80 pixels or for a whole dwell. A whole dwell just
+    beside it counts, even while it's still held.
   - A sample that brings it no time, more than `longest_blink` after the press and after the last
-    that did.
+    that did. So a look between it and a neighbor that outlasts a blink releases it, since stopping
+    early is the safer mistake.
   - The repeat that reaches the target's limit, which it follows in the same sample.
-  - Any other action, by dwell or by the caller, which it comes before. A call that does nothing,
-    such as `cancel_drag` with no drag, releases nothing.
+  - Any other action, by dwell, by the switch or by the caller, which it comes before. A call that
+    does nothing, such as `cancel_drag` with no drag, releases nothing.
   - The caller's `release`.
   - A restart of tracking, or a layout that lacks the target, changes its role, or lowers its limit
     to the count or below. No repeat follows, even if the next layout undoes that. The release comes
     with the next sample, unless one of the caller's calls brings it sooner.
 - A release isn't a look away, and doesn't change what's spent or held.
+
+### The switch
+- A hit does at once what a full dwell of that look would, for every role and whatever its progress.
+  It's the look's one activation and the choice that can be confirmed, and it clears all progress.
+- It goes by the steadied gaze at the latest sample, however old that is, with the layout, mode and
+  offset as they are at the call. Those also decide whether the look is spent.
+- A drop lands by that cursor. A press starts at that sample's time, and repeats and is released as
+  usual.
+- Between neighbors, it chooses neither, and asks for magnification at once (rule 3).
+- It does nothing unless the latest sample shows a steady look, a live target is within reach, and
+  the look isn't spent. One sample back inside the look after a blink is steady enough.
+- A hit that does nothing returns no actions and changes nothing. It isn't saved for later, and
+  doesn't bring a release that's waiting.
