@@ -508,7 +508,12 @@ fn Pointer.watch(
 
   if @mode is :dragging(_) { @restart_drop_if_moved(cursor) }
   if interval.steady == 0s or not @charge(watched, interval.steady) { return [] }
+  @act(watched, position, now)
+}
 
+// Activates a look's one candidate, or asks to magnify several. That spends the look.
+fn Pointer.act(edit self, watched: [Target], position: Point, now: Duration) -> List<Action> {
+  cursor = @drift.correct(position)
   released = @release()
   @charges = Charges()
   if watched is [target] {
