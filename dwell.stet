@@ -336,6 +336,19 @@ pub fn Pointer.feed(edit self, sample: Sample) -> Frame fails OutOfOrder {
   Frame { cursor, motion: @gaze.motion, is_spent: @latch.is_closed, rings, actions }
 }
 
+// Call this when the user hits a switch. It does at once what a full dwell of the look at the
+// latest sample would. Unless that look is steady, has a target within reach and isn't spent, it
+// returns no actions and changes nothing.
+pub fn Pointer.hit_switch(edit self) -> List<Action> {
+  if @gaze.motion is not :steady { return [] }
+  position = @gaze.position() else panic("a steady look has a position")
+  latest = @gaze.previous else panic("a steady look has a sample")
+  cursor = @drift.correct(position)
+  watched = aim.candidates(@targets, @mode, cursor, @settings)
+  if watched.is_empty() or @latch.would_close(position, cursor, watched, @settings) { return [] }
+  @act(watched, position, latest.at)
+}
+
 // Says that the latest choice, of this target, was what the user meant, so that the offset can
 // learn from it. Returns false if that wasn't the latest choice, or was confirmed already.
 pub fn Pointer.confirm(edit self, id: Str) -> Bool {

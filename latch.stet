@@ -81,6 +81,20 @@ pub fn Latch.follow_look(
   }
 }
 
+// Whether a steady look here, with these candidates, is spent. Between samples, `is_closed` can't
+// say, since the layout, the mode or the offset may have changed.
+pub fn Latch.would_close(
+  self,
+  gaze: Point,
+  cursor: Point,
+  watched: [Target],
+  settings: Settings,
+) -> Bool {
+  var trial = copy self
+  trial.follow_look(gaze, cursor, watched, 0s, settings)
+  trial.is_closed
+}
+
 // Returns true once the gaze is too far away, or has been away too long, to be just wandering.
 fn Anchor.leave(edit self, gaze: Point, time: Span, settings: Settings) -> Bool {
   @time_away += time

@@ -28,6 +28,22 @@ pub fn User.look(edit self, x: Int, y: Int, duration: Duration) -> List<Action> 
 
 pub fn User.blink(edit self, duration: Duration) -> List<Action> { @hold(none, duration) }
 
+pub type Timeline = List<(Duration, Action)>
+
+// Like `hold` and `look`, but each action comes with the time of its sample.
+pub fn User.timed_hold(edit self, position: Point?, duration: Duration) -> Timeline {
+  var timeline: Timeline = []
+  for _ in 0..duration / 10ms {
+    for action in @hold(position, 10ms) { timeline.push((@now, action)) }
+  }
+
+  timeline
+}
+
+pub fn User.timed(edit self, x: Int, y: Int, duration: Duration) -> Timeline {
+  @timed_hold(Point(F64(x), F64(y)), duration)
+}
+
 // Each ring's target, and its progress in percent. A ? marks progress toward magnifying, and a +
 // toward a repeat.
 pub fn User.rings(self) -> Text {

@@ -1,27 +1,11 @@
 // Presses repeaters with a steady gaze, and checks just when each action comes.
 import dwell { Action, Drop, Point, Rect, Ring, Role, Sample, Settings, Target }
-import ../user { User, tile }
+import ../user { Timeline, User, tile }
 
 const down = Target { ..tile("down", 0, 0), role: :repeater }
 const stop = Target { ..tile("stop", 100, 0), dwell: 200ms }
 const pin = Target { id: "pin", bounds: Rect(300.0, 300.0, 60.0, 60.0), role: :draggable }
 const tray = Target { ..tile("tray", 600, 300), role: :drop_zone }
-
-type Timeline = List<(Duration, Action)>
-
-// Like `hold` and `look`, but each action comes with the time of its sample.
-fn User.timed_hold(edit self, position: Point?, duration: Duration) -> Timeline {
-  var timeline: Timeline = []
-  for _ in 0..duration / 10ms {
-    for action in @hold(position, 10ms) { timeline.push((@now, action)) }
-  }
-
-  timeline
-}
-
-fn User.timed(edit self, x: Int, y: Int, duration: Duration) -> Timeline {
-  @timed_hold(Point(F64(x), F64(y)), duration)
-}
 
 // Has looked at Down for a second, of which 290 ms came after the press.
 fn pressing(layout: List<Target> = [down], settings: Settings = Settings {}) -> User {
