@@ -1,5 +1,6 @@
 // Compares every repeat, release and ring with a plain model of the rules, in generated sessions.
-// The model is told of each dwell's action and each look's candidates, and works out the rest.
+// The model is told of what each dwell or hit of the switch chose, and of each look's candidates,
+// and works out the rest.
 import ./aim
 import ./dwell { Action, Frame, Pointer, Sample }
 import ./geometry { Point, Rect }
@@ -21,6 +22,7 @@ type Event =
   | restart
   | release
   | nap
+  | hit_switch
 
 const period = 20ms
 const down = Target { id: "down", bounds: Rect(0.0, 0.0, 150.0, 100.0), role: :repeater }
@@ -72,6 +74,7 @@ type Run {
   pointer: Pointer,
   now: Duration = 0s,
   was_steady: Bool = false,
+  latest: (Duration, Point)? = none,  // The latest sample's time, and its cursor.
   pressed: Pressed? = none,
 }
 
@@ -108,6 +111,22 @@ fn Run.release(edit self) -> List<Action> {
   if @pressed.take() is some(pressed) { [:release(pressed.target.id)] } else { [] }
 }
 
+fn Run.note_press(edit self, chosen: [Action]) {
+  [:press(id)] = chosen else return
+  (gained_at, gaze) = @latest else panic("a press needs a cursor")
+  target = @pointer.targets.first_where(target => target.id == id) else panic("it isn't shown")
+  spot = Place { point: gaze }
+  @pressed = Pressed { target, gained_at, spot, last_on_it: spot }
+}
+
+fn Run.hit_switch(edit self) {
+  actions = @pointer.hit_switch()
+  if actions.is_empty() { return }
+  chosen = actions.filter(action => action is not :repeat(_, _) | :release(_))
+  expect not chosen.is_empty() and actions == @release() + chosen
+  @note_press(chosen)
+}
+
 fn Run.report(edit self, position: Point?) {
   @now += period
   frame = @pointer.feed(Sample { at: @now, position })
@@ -117,11 +136,8 @@ fn Run.report(edit self, position: Point?) {
 
   @was_steady = frame.motion is :steady
   if expected.last() is some(:release(_)) { @pressed = none }
-  if by_dwell is [:press(id)] and frame.cursor is some(gaze) {
-    target = @pointer.targets.first_where(target => target.id == id) else panic("it isn't shown")
-    spot = Place { point: gaze }
-    @pressed = Pressed { target, gained_at: @now, spot, last_on_it: spot }
-  }
+  @latest = frame.cursor.map(gaze => (@now, gaze))
+  @note_press(by_dwell)
 
   rings = frame.rings.filter(ring => ring.purpose is :repeat)
   pressed = @pressed else {
@@ -172,6 +188,7 @@ fn Run.undergo(edit self, event: Event) {
     }
     :release => expect @pointer.release() == @release()
     :nap => expect @pointer.rest() + @pointer.wake() == @release() + [:rest, :wake]
+    :hit_switch => @hit_switch()
   }
 }
 
@@ -180,7 +197,7 @@ test "repeats, releases and rings agree with the model" (
   delay: Millis,
   interval: Millis,
   has_long_blinks: Bool,
-  rounds: List<List<(Ticks, Event)>>,
+  rounds: List<(Bool, List<(Ticks, Event)>)>,
 ) {
   settings = Settings {
     repeat_delay: delay * 1ms,
@@ -189,10 +206,11 @@ test "repeats, releases and rings agree with the model" (
   }
 
   var run = Run { pointer: Pointer(settings) }
-  for events in rounds {
+  for (is_by_switch, events) in rounds {
     run.show([down])
     run.undergo(:look(12, 10))
-    run.undergo(:look(5, 40))
+    run.undergo(:look(5, if is_by_switch { 10 } else { 40 }))
+    if is_by_switch { run.hit_switch() }
     expect run.pressed?.target.id == "down"
     for (ticks, event) in events {
       run.undergo(event)

@@ -40,6 +40,19 @@ test "each key is typed once, within twice the dwell" {
   }
 }
 
+// A wild sample makes the gaze waver, so the first hit may do nothing.
+test "a switch that's hit every 100 ms types each key once, before the dwell could" {
+  var typist = Typist(each(0..5), each(33ms, 16ms, 8ms, 1ms))
+  for key in [0, 1, 5, 6, 11, 0, 4, 3] {
+    var actions = List<Action>()
+    for _ in 0..6 {
+      actions += typist.look(keyboard()[key].bounds.center(), 100ms) + typist.pointer.hit_switch()
+    }
+
+    expect actions == [:click("{key}")]
+  }
+}
+
 test "a minute's stare types one key" {
   var typist = Typist(each(0..5), each(33ms, 8ms))
   expect typist.look(keyboard()[5].bounds.center(), 1m) == [:click("5")]

@@ -17,6 +17,7 @@ type Event =
   | cancel_drag
   | release
   | restart
+  | hit_switch
 
 // Each look is followed by any number of other events.
 type Step = (Cell, Cell, Tenths, List<Event>)
@@ -67,6 +68,7 @@ type Session {
   rng: random.Rng,
   now: Duration = 0s,
   was_seen: Bool = false,
+  steady_gaze: Point? = none,  // It's none unless the latest sample showed a steady look.
   seen_since_action: Duration = 0s,
   is_resting: Bool = false,
   carried: Text? = none,
@@ -118,33 +120,55 @@ fn Session.report(edit self, position: Point?) {
   }
 
   by_dwell = frame.actions.filter(action => action is not :repeat(_, _) | :release(_))
-  @check_place(frame, by_dwell)
   if not by_dwell.is_empty() {
     expect @was_seen and @seen_since_action >= (if @is_resting { 1500ms } else { 600ms })
-    @seen_since_action = 0s
-    @activations += 1
+    expect frame.cursor is not none
   }
 
+  @follow_place(frame, by_dwell)
   @carry_out(frame.actions)
 }
 
-// Nothing that lies under the last action may fire until the gaze has clearly left that place.
-fn Session.check_place(edit self, frame: Frame, by_dwell: [Action]) {
+// Any hit that acts has to come in a steady look, at a target within reach that isn't held.
+fn Session.hit_switch(edit self) {
+  actions = @pointer.hit_switch()
+  if actions.is_empty() { return }
+  gaze = @steady_gaze else panic("the switch acted without a steady look")
+  cursor = Point(gaze.x + @pointer.offset().x, gaze.y + @pointer.offset().y)
+  chosen = actions.filter(action => action is not :release(_))
+  expect chosen is [:magnify(_)]
+    or @pointer.targets.any(
+      target => could_cause(target, chosen) and target.bounds.distance_to(cursor) <= 30.0
+    )
+
+  @act_at(Place { cursor, gaze }, chosen)
+  @carry_out(actions)
+}
+
+fn Session.follow_place(edit self, frame: Frame, by_dwell: [Action]) {
+  @steady_gaze = none
   cursor = frame.cursor else return
   gaze = Point(cursor.x - @pointer.offset().x, cursor.y - @pointer.offset().y)
+  if frame.motion is :steady and @was_seen { @steady_gaze = gaze }
   if frame.motion is :steady and @acted_at is some(place) and place.gaze.distance_to(gaze) > 80.0 {
     @acted_at = none
   }
 
   if frame.actions is [:repeat(_, _), ..] { @acted_at = Place { cursor, gaze } }
-  if by_dwell.is_empty() { return }
-  if @acted_at is some(place) and by_dwell is not [:magnify(_)] {
+  if not by_dwell.is_empty() { @act_at(Place { cursor, gaze }, by_dwell) }
+}
+
+// Nothing that lies under the last action may fire until the gaze has clearly left that place.
+fn Session.act_at(edit self, here: Place, chosen: [Action]) {
+  if @acted_at is some(place) and chosen is not [:magnify(_)] {
     expect @pointer.targets.any(
-      target => could_cause(target, by_dwell) and not place.is_over(target.bounds)
+      target => could_cause(target, chosen) and not place.is_over(target.bounds)
     )
   }
 
-  @acted_at = Place { cursor, gaze }
+  @acted_at = here
+  @seen_since_action = 0s
+  @activations += 1
 }
 
 fn Session.carry_out(edit self, actions: [Action]) {
@@ -199,7 +223,9 @@ fn Session.undergo(edit self, event: Event) {
       @pointer.restart_tracking()
       @now = 0s
       @was_seen = false
+      @steady_gaze = none
     }
+    :hit_switch => @hit_switch()
   }
 
   expect @pointer.offset().x.abs() <= 40.0 and @pointer.offset().y.abs() <= 40.0
@@ -226,6 +252,52 @@ test "a gaze that stays in one place acts at most once, whatever else happens" (
   }
 
   expect session.activations <= 1
+}
+
+test "a gaze that stays in one place acts at most once, however often the switch is hit" (
+  seed: u32,
+  column: Cell,
+  row: Cell,
+  events: List<Event>,
+) {
+  var session = Session(seed)
+  for event in events {
+    session.look(column, row, 2)
+    session.undergo(event)
+    session.hit_switch()
+  }
+
+  expect session.activations <= 1
+}
+
+// What a full dwell would do from here, as a copy of the pointer shows when the gaze stays still.
+// A repeat or a release may come meanwhile, so they're left out.
+fn Session.full_dwell(self) -> List<Action> {
+  gaze = @steady_gaze else return []
+  var patient = copy self
+  patient.stare(gaze).filter(action => action is not :repeat(_, _) | :release(_))
+}
+
+// A drop's place and a request's area may differ by rounding.
+fn gist(action: Action) -> Text {
+  match action {
+    :drop(drop) => "drop {drop.item} on {drop.zone}"
+    :magnify(request) => "magnify {request.between}"
+    else => "{action}"
+  }
+}
+
+test "a hit does just what a full dwell of the latest look would" (seed: u32, steps: List<Step>) {
+  var session = Session(seed)
+  for (column, row, tenths, events) in steps {
+    // The look is too short for a dwell, and may be too short to settle.
+    session.look(column, row, 1 + tenths % 4)
+    for event in events.first_items(2) { session.undergo(event) }
+    var trial = copy session.pointer
+    chosen = trial.hit_switch().filter(action => action is not :release(_))
+    expect chosen.map(gist) == session.full_dwell().map(gist)
+    session.hit_switch()
+  }
 }
 
 // A pile of targets that fill the screen, so that one is live in every mode.
@@ -256,13 +328,26 @@ test "after any action, what lies under it waits until the gaze has clearly left
   for (across, down, tenths, events) in slips {
     session.pointer.set_targets(pages(top))
     session.fixate(Point(spot.x + F64(across), spot.y + F64(down)), tenths)
-    for event in events { session.undergo(event) }
+    for event in events {
+      // Like each look, a hit has to meet the pile, since another layout may have more to offer.
+      if event is :hit_switch { session.pointer.set_targets(pages(top)) }
+      session.undergo(event)
+    }
   }
 
   expect session.activations == opened
   session.pointer.set_targets(pages(top))
   session.fixate(Point(spot.x + 200.0, spot.y), 20)
   expect session.activations == opened + 1
+}
+
+test "after a whole dwell off the spot, a hit between held targets magnifies, as a dwell would" {
+  var session = Session(0)
+  session.fixate(Point(0.0, 0.0), 20)
+  session.pointer.set_targets(pages(:draggable))
+  for (y, tenths) in [(41.0, 3), (40.0, 5), (0.0, 2)] { session.fixate(Point(0.0, y), tenths) }
+  session.undergo(:lay_out([(0, 0, :draggable), (0, 1, :rest)]))
+  expect session.full_dwell() is [:magnify(_)] and session.pointer.hit_switch() is [:magnify(_)]
 }
 
 // Looks at two places that are this many cells apart are clearly different looks.
