@@ -92,21 +92,33 @@ pub type Pointer {
   press: Press? = none,
 }
   claim @targets.count(target => target.role is :wake) <= 1
-  claim every pub method except [feed, rest, wake, cancel_drag] { @mode == old @mode }
+  claim every pub method except [feed, hit_switch, rest, wake, cancel_drag] { @mode == old @mode }
   claim every pub method except [feed] { @charges.grew_by_at_most(old @charges, 0s) }
-  claim every pub method except [feed] { @latch.is_same_look_as(old @latch) }
+  claim every pub method except [feed, hit_switch] { @latch.is_same_look_as(old @latch) }
   claim every pub method except [confirm, forget_offset] {
     identical(@drift.offset, old @drift.offset)
   }
-  claim every pub method except [feed, confirm, forget_offset] { identical(@drift, old @drift) }
-  claim @drift.is_within(@settings.largest_offset)
-  claim every pub method except [feed, set_targets, restart_tracking, rest, cancel_drag, release] {
-    identical(@press, old @press)
+  claim every pub method except [feed, hit_switch, confirm, forget_offset] {
+    identical(@drift, old @drift)
   }
+  claim @drift.is_within(@settings.largest_offset)
+  claim every pub method except [
+    feed,
+    hit_switch,
+    set_targets,
+    restart_tracking,
+    rest,
+    cancel_drag,
+    release,
+  ] { identical(@press, old @press) }
   claim if @press is some(press) {
     press.is_within_limit()
       and @mode is not :resting
       and (press.is_over or @latch.spent?.target.id == press.target.id)
+  }
+  claim every pub method except [feed, restart_tracking] { identical(@gaze, old @gaze) }
+  claim if @gaze.motion is :steady {
+    @gaze.position() is not none and @gaze.previous is some(latest) and gaze.is_seen(latest)
   }
 
 pub fn Pointer.new(settings: Settings = Settings {}) -> Pointer { Pointer { settings } }
@@ -181,7 +193,10 @@ pub fn Pointer.feed(edit self, sample: Sample) -> Frame fails OutOfOrder {
   // Only time in which the user was seen adds to a charge, and only a full charge acts.
   spec seen = gaze.seen_between(old @gaze.previous, sample, old @settings)
 
-  claim if succeeds { identical(@gaze.previous, some(sample)) }
+  claim if succeeds {
+    identical(@gaze.previous, some(sample)) and result.motion == @gaze.motion
+  }
+
   claim @charges.grew_by_at_most(old @charges, seen)
   claim if succeeds and chosen(result.actions).size > 0 {
     seen > 0s and (old self).is_earned(chosen(result.actions), seen) and @charges.entries.size == 0
@@ -340,6 +355,27 @@ pub fn Pointer.feed(edit self, sample: Sample) -> Frame fails OutOfOrder {
 // latest sample would. Unless that look is steady, has a target within reach and isn't spent, it
 // returns no actions and changes nothing.
 pub fn Pointer.hit_switch(edit self) -> List<Action> {
+  claim is_allowed(old @mode, result, @mode) and is_paired(old @press, result, @press)
+
+  // It acts just when the look is steady, has a candidate and isn't spent.
+  claim (result.size > 0) == (old self).is_ready_to_act()
+  claim if result.size == 0 { identical(self, old self) }
+  claim if result.size > 0 {
+    @gaze.previous is some(latest)
+      and gaze.is_seen(latest)
+      and @gaze.position() is some(position)
+      and @has_acted(old self, position, latest.at, chosen(result))
+  }
+
+  // Whatever fires, it isn't the target that last fired, and doesn't lie under the last action.
+  claim if result.size > 0 and chosen(result) is not [:magnify(_)] {
+    @gaze.position() is some(position) and any target in @targets {
+      is_for(chosen(result), target)
+        and not (old @latch).holds(target, position, @settings)
+        and (old @latch).spent?.target.id != target.id
+    }
+  }
+
   if @gaze.motion is not :steady { return [] }
   position = @gaze.position() else panic("a steady look has a position")
   latest = @gaze.previous else panic("a steady look has a sample")
@@ -526,6 +562,8 @@ fn Pointer.watch(
 
 // Activates a look's one candidate, or asks to magnify several. That spends the look.
 fn Pointer.act(edit self, watched: [Target], position: Point, now: Duration) -> List<Action> {
+  proved require every target in watched { target.is_live(@mode) }
+
   cursor = @drift.correct(position)
   released = @release()
   @charges = Charges()
@@ -743,6 +781,36 @@ spec fn Pointer.is_still_filling(self, before: Pointer, cursor: Point, time: Dur
       and not @charges.holds(target.id, purpose, full)
       and (not goes_on or @charges.has_gained(before.charges, target.id, purpose, time))
   }
+}
+
+spec fn Pointer.is_ready_to_act(self) -> Bool {
+  position = @gaze.position() else return false
+  watched = @watched_from(position)
+  @gaze.motion is :steady and watched.size > 0 and not @latch.covers(position, watched, @settings)
+}
+
+// Whether it has done all that a full dwell of a look at this position does.
+spec fn Pointer.has_acted(
+  self,
+  before: Pointer,
+  position: Point,
+  now: Duration,
+  actions: [Action],
+) -> Bool {
+  watched = before.watched_from(position)
+  is_answer_to(watched, actions)
+    and @has_latched(position, actions)
+    and @charges.entries.size == 0
+    and match actions {
+      [:magnify(request)] => request.is_about(watched, @drift.correct(position), @settings)
+        and identical(@drift, before.drift)
+      else =>
+        @drift.awaits(watched[0], position) and identical(@latch.spent?.target, some(watched[0]))
+    }
+    and match @press {
+      some(press) => press.is_new(now) and identical(press.target, watched[0])
+      none => true
+    }
 }
 
 spec fn Pointer.watched_from(self, position: Point) -> [Target] {

@@ -45,7 +45,7 @@ pub fn Gaze.follow(edit self, sample: Sample, settings: Settings) -> Interval {
   claim result.tracked == seen_between(old @previous, sample, settings)
   claim result.steady <= result.tracked
   claim if result.steady > 0s { @motion is :steady }
-  claim if @motion is :steady { is_seen(sample) }
+  claim if @motion is :steady { is_seen(sample) and @position() is not none }
   claim if (old self).is_continued_by(sample, settings) {
     @motion is :steady and result.steady == result.tracked
   }
