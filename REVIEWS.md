@@ -73,3 +73,67 @@ worst come first.
 10. **The gaps that README.md and NOTES.md name are as they say.** A hit fires the last look however
     long the tracker has been silent. A second hit in one look does nothing, nor does one at the
     next key of 30 pixels. A panel that two buttons hide can turn a click into a magnification.
+
+## 2027-01-07, a second review, at a88f59d
+The code is the same as in the review above, so that bug is still open. Inputs are given as there.
+
+### What I tried
+I added the package to a program that isn't committed, by README.md's `stet add`, and looked where
+the first review didn't.
+- Targets that scroll, jump, or come and go under the gaze, with dwells, hits and repeaters.
+- 1,000 random sessions, each run again in other units, mirrored, with its axes swapped, with a far
+  origin of time, and with the same layout and two refused calls after every sample. All gave the
+  same actions at the same samples.
+- 5,000 double magnifications in views of random shapes. Each clicked the target that was aimed at,
+  and mapped back into it. I also tried a view with a close button, rest mode and a long `reach`.
+- Trackers with a known error. The offset converged on each, or stopped at `largest_offset`.
+- Trackers from 10 to 2,000 Hz, and samples that share a time. Each stare clicked once.
+
+### Bug: following a row as it scrolls clicks its neighbor, and then clicks the row again
+A, B and C are buttons at (0, 0, 300, 30), (0, 30, 300, 30) and (0, 60, 300, 30), as in a list.
+Every sample is exactly at B's center, where the latest layout has it.
+1. Look at (150, 45) for 1 s.
+2. For 2 s, the list scrolls at 150 pixels a second, and the user follows B. Before each sample,
+   call `set_targets` with all three 1.5 pixels lower, and move the sample down by as much.
+3. The list stops. Look on at B's center, now (150, 345), for 2 s.
+
+**The right answer.** B is clicked at 710 ms, and nothing more happens. The user never stops looking
+at B, so it's activated only once (rule 1), and no sample is ever nearer to A than 15 pixels. That's
+what happens if the list stands still, or if B moves with no neighbors. Targets are allowed to move,
+and dwell.tests has "following a moving target clicks it once".
+
+**What it did.** It clicked B at 710 ms, **A at 2.05 s, and B again at 3.96 s.**
+- A hit of the switch at 1.8 s clicks A too (rule 12).
+- If B is a repeater with a limit of 1, it's released at 1.54 s, A is clicked, and B is pressed
+  again at 3.96 s. A repeater of 30 by 30 pixels on a live page gets the page clicked the same way.
+- B was also clicked twice with rows of 48 pixels at 100 pixels a second, and of 60 at 150, with a
+  request for magnification between. Rows of 80 and 100 were right from 50 to 500 pixels a second.
+- With 8 pixels of jitter, the steps above clicked A in 54 of 1,000 tries, and B twice in 160. With
+  rows of 40 pixels, B was clicked twice in 280. A list that stood still never went wrong.
+
+### For the owner to decide
+I saw each of these. The rules allow them, but they could hurt a user. The worst come first.
+1. **`rest()` while a magnified view is open can leave no way to wake.** The screen has a wake
+   target, but `request.layout` leaves it out unless it's in the area. After the app's `rest()`, as
+   from an idle timer, neither 10 s at that target's place nor a hit wakes it. The app has to close
+   the view on the actions of its own calls too, but README.md and the demo only show a frame's.
+2. **Moving or half-shown targets teach a wrong offset to a perfect tracker.** Ten confirmed clicks
+   at the center of a 100-pixel target that moves right at 100 pixels a second made it (18, 0). The
+   center of a still 30-pixel key beside another then only magnified. Six confirmed clicks at
+   (150, 20), on a row at (0, -100, 300, 140) that's mostly off the screen, made it (0, -40).
+3. **A target that comes and goes can end a stare.** Click Send, (0, 0, 300, 60), at (50, 30), and
+   then stare at (150, 30). Show a tip at (120, 0, 60, 60) on top for 600 ms. Once it's gone, Send
+   clicks again, though the gaze never left it. NOTES.md counts a look at another target.
+4. **A sweep away and back isn't a look away.** After a click, take the pointer around a circle that
+   is 1,000 pixels across in 3 s, as a head can without settling. Back on the button, neither 3 s
+   nor a hit fires it. README.md only says to glance more than 80 pixels away.
+5. **A button that fired is still spent across the screen.** Click Next at (50, 50), and let the
+   next page put Next at (600, 400, 100, 100). Look on at the empty (50, 50) for 2 s, and then at
+   the new Next. Neither 5 s nor a hit fires it, though the gaze was 650 pixels off it for 2 s.
+6. **Progress toward magnifying one pair is kept for another.** A, B and C touch in a row, and B is
+   600 pixels wide with a dwell of 5 s. Look between A and B for 700 ms, and at B's center for 4 s.
+   B then has two rings, at 98% to magnify and 78% to activate. A look of 120 ms between B and C
+   then asks to magnify those two.
+7. **A long `reach` makes the magnifier shrink things.** With a `reach` of 300, a view of 600 pixels
+   shows two 18-pixel buttons at 15 pixels. With the largest `reach`, its layout is empty.
+   README.md doesn't say how large a view has to be.
