@@ -233,6 +233,11 @@ pub fn Pointer.feed(edit self, sample: Sample) -> Frame fails OutOfOrder {
     }
   }
 
+  // A glance that's too short to settle never outlasts a loss of more than the longest gap.
+  claim if succeeds and (old @gaze).is_cut_off_before(sample, @settings) {
+    @gaze.has_no_glance_before(sample)
+  }
+
   // Whatever isn't being watched loses attention, and during a jump nothing is.
   claim if succeeds and result.motion is :jumping { @charges.is_drained(old @charges, [], seen) }
   claim if succeeds and result.motion is :steady and result.cursor is some(cursor) {

@@ -67,6 +67,9 @@ pub fn Gaze.follow(edit self, sample: Sample, settings: Settings) -> Interval {
   claim result.is_stale
     == (result.tracked == 0s and not (old self).was_tracked_lately(sample, settings))
 
+  // Nothing that hasn't settled outlasts a loss of more than the longest gap.
+  claim if (old self).is_cut_off_before(sample, settings) { @has_no_glance_before(sample) }
+
   tracked = @tracked_until(sample, settings)
   if tracked > 0s { @last_tracked = sample.at }
   is_stale = not is_recent(@last_tracked, sample.at, settings)
@@ -173,6 +176,18 @@ spec fn Gaze.is_within_blink(self, sample: Sample, settings: Settings) -> Bool {
 // Whether some time was tracked no more than a blink before this sample.
 pub spec fn Gaze.was_tracked_lately(self, sample: Sample, settings: Settings) -> Bool {
   @last_tracked is some(tracked) and sample.at - tracked <= settings.longest_blink
+}
+
+// Whether this sample brings no tracked time, and none has come for more than the longest gap.
+pub spec fn Gaze.is_cut_off_before(self, sample: Sample, settings: Settings) -> Bool {
+  seen_between(@previous, sample, settings) == 0s
+    and not (@last_tracked is some(tracked) and sample.at - tracked <= settings.longest_gap)
+}
+
+// Whether no earlier sample, and no earlier time, can count toward a new look.
+pub spec fn Gaze.has_no_glance_before(self, sample: Sample) -> Bool {
+  landing = @landing else return true
+  sample.position is some(point) and identical(landing, Cluster { center: point })
 }
 
 // Whether this sample comes during a blink or a short silence, and falls outside the look.

@@ -74,3 +74,36 @@ test "an old glance and a new stray don't add up to a look away" {
   user.falter(50, 50)
   expect user.look(450, 50, 10ms) + user.look(50, 50, 1s) == []
 }
+
+type Glance = Int where 1 <= it <= 10  // Too few samples to settle.
+type Loss = Int where 10 <= it <= 70   // Enough missing samples to exceed the longest gap.
+type Stray = Int where 140 <= it <= 200
+
+fn User.glance_and_vanish(edit self, y: Stray, glance: Glance, loss: Loss, is_silent: Bool) {
+  for _ in 0..glance {
+    expect @look(50, y, 10ms) + @pointer.hit_switch() == [] and @frame?.motion != :steady
+  }
+
+  if is_silent { @now += loss * 10ms } else { expect @blink(loss * 10ms) == [] }
+}
+
+test "glances with losses between them never add up to a look" (
+  glances: List<(Stray, Glance, Loss, Bool)>,
+) {
+  var user = after_a_click()
+  for (y, glance, loss, is_silent) in glances { user.glance_and_vanish(y, glance, loss, is_silent) }
+  expect user.look(50, 50, 1s) == []
+}
+
+test "a look doesn't outlast a long run of such glances elsewhere" (
+  y: Stray,
+  glance: Glance,
+  loss: Loss,
+  is_silent: Bool,
+) {
+  var user = User([erase])
+  expect user.look(50, 50, 700ms) == []
+  for _ in 0..12 { user.glance_and_vanish(y, glance, loss, is_silent) }
+  expect user.frame?.cursor != Point(50.0, 50.0)
+  expect user.look(50, 50, 100ms) + user.pointer.hit_switch() == []
+}
