@@ -22,6 +22,7 @@
 11. Only time in which I'm seen looking at that target alone counts toward a repeat.
 12. The switch only fires a target that I'm seen looking at steadily.
 13. An app that never reports the switch is unaffected by it.
+14. A glance too short to settle never outlasts a loss of tracking longer than the longest gap.
 
 ## Other rules that a user would notice
 - A ring starts once a look has settled, so a click by dwell takes `settle` plus `dwell`.
@@ -32,10 +33,16 @@
   only drains by the time that's tracked.
 - A loss that's longer than `longest_blink` hides the cursor, though a lone sample inside the look
   starts that count again. No loss ends a drag or rest mode.
+- A glance that hasn't settled is forgotten at any sample that brings no tracked time and comes more
+  than `longest_gap` after the last that did. With no settled look, the cursor is then at that
+  sample, or hidden if it's lost.
+- A forgotten glance doesn't count against a settled look. Later ones do, until the gaze has been
+  back in the look for as long, so a run of them elsewhere still ends it.
 - A target that isn't watched loses attention twice as fast as it gained it.
 - Time spent between neighbors counts toward magnifying them, and never toward activating one.
 - Lost tracking never ends a look that has acted, however long it lasts. So closing the eyes isn't a
-  way to click again, and a second target that fills the screen can't fire.
+  way to click again, and a second target that fills the screen can't fire. Strays around a blink
+  are a look away only if they settle by themselves.
 - The same place acts again after a look more than 80 pixels away (`look_radius` plus `wander`), a
   whole dwell away, or another action, except as the hold below says.
 - A neighbor within `look_radius` of a click needs a glance away first. Rule 1 wins over rule 5.

@@ -54,7 +54,7 @@ pub data Drop { item: Text, zone: Text, at: Point }
 pub data Ring { target: Text, purpose: Purpose, center: Point, progress: F64 }
 
 pub data Frame {
-  cursor: Point?,  // It's none while tracking is lost for longer than a blink.
+  cursor: Point?,  // It's none while tracking is lost, but a settled look outlasts a blink.
   motion: Motion,
   is_spent: Bool,  // This look has acted, and nothing charges until the user looks elsewhere.
   rings: List<Ring>,

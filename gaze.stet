@@ -33,6 +33,8 @@ pub type Gaze {
   // The latest samples outside the look, which replace it if they settle.
   landing: Cluster? = none,
   time_outside_look: Duration = 0s,
+  // Time outside the look that a loss has excused, and that time inside has yet to make up for.
+  time_excused: Duration = 0s,
 }
 
 pub fn Gaze.new() -> Gaze { Gaze {} }
@@ -72,9 +74,10 @@ pub fn Gaze.follow(edit self, sample: Sample, settings: Settings) -> Interval {
 
   tracked = @tracked_until(sample, settings)
   if tracked > 0s { @last_tracked = sample.at }
-  is_stale = not is_recent(@last_tracked, sample.at, settings)
-  is_interrupted = tracked == 0s and not is_recent(@last_seen, sample.at, settings)
+  is_stale = not is_recent(@last_tracked, sample.at, settings.longest_blink)
+  is_interrupted = tracked == 0s and not is_recent(@last_seen, sample.at, settings.longest_blink)
   if is_interrupted { self = Gaze { last_tracked: @last_tracked } }
+  if not is_recent(@last_tracked, sample.at, settings.longest_gap) { @forget_glance() }
   @previous = sample
 
   point = sample.point() else {
@@ -105,8 +108,16 @@ fn Gaze.tracked_until(self, sample: Sample, settings: Settings) -> Span {
   if 0s <= gap <= settings.longest_gap { gap } else { 0s }
 }
 
-fn is_recent(time: Duration?, now: Duration, settings: Settings) -> Bool {
-  time is some(then) and now - then <= settings.longest_blink
+fn is_recent(time: Duration?, now: Duration, limit: Span) -> Bool {
+  time is some(then) and now - then <= limit
+}
+
+// The strays before a blink don't count against the look either, or with those after it they could
+// end it. That's only excused once, so a faltering tracker can't keep a look that the user has
+// left.
+fn Gaze.forget_glance(edit self) {
+  @landing = none
+  if @time_excused == 0s { @time_excused = replace(edit @time_outside_look, 0s) }
 }
 
 // Returns false if the point isn't part of the current look.
@@ -115,6 +126,7 @@ fn Gaze.extend_look(edit self, point: Point, tracked: Span, settings: Settings) 
   if not look.absorb(point, tracked, settings) { return false }
   @weaken_landing(tracked)
   @time_outside_look = max(@time_outside_look - tracked, 0s)
+  @time_excused = max(@time_excused - tracked, 0s)
   @motion = :steady
   true
 }
@@ -131,6 +143,7 @@ fn Gaze.leave_look(edit self, point: Point, tracked: Span, settings: Settings) {
   if @landing is some(landing) and landing.support >= settings.settle {
     @look = @landing.take()
     @time_outside_look = 0s
+    @time_excused = 0s
     @motion = :steady
   } else {
     @motion = if @look is none { :jumping } else { :wavering }
