@@ -216,3 +216,49 @@ test "a look that was spent can fire what has replaced the held target" {
   user.pointer.set_targets([stop])
   expect user.pointer.hit_switch() == [:click("stop")]
 }
+
+const delete = Target { id: "delete", bounds: Rect(0.0, 0.0, 24.0, 24.0) }
+const save = Target { id: "save", bounds: Rect(40.0, 0.0, 24.0, 24.0) }
+
+test "a hit that comes too early doesn't click the button that was just left" {
+  var user = User([delete, save])
+  expect user.look(12, 12, 400ms) + user.look(52, 12, 90ms) + user.pointer.hit_switch() == []
+  expect user.look(52, 12, 210ms) + user.pointer.hit_switch() == [:click("save")]
+}
+
+// Whether a hit clicks Delete, when the last sample of a look at it is this far across.
+fn clicks_with_a_sample_at(x: Int, layout: List<Target>) -> Bool {
+  var user = User(layout)
+  expect user.look(12, 12, 400ms) + user.look(x, 12, 10ms) == []
+  actions = user.pointer.hit_switch()
+  expect actions is [] | [:click("delete")]
+  actions != []
+}
+
+test clicks_with_a_sample_at {
+  39, [delete, save]                                => true
+  40, [delete, save]                                => false
+  40, [delete, Target { ..save, role: :drop_zone }] => true
+  24, [erase, delete]                               => true
+  25, [erase, delete]                               => false
+}
+
+test "a sample on a button isn't on the page under it" {
+  var user = User([erase, save])
+  expect user.look(52, 55, 400ms) + user.look(52, 20, 10ms) + user.pointer.hit_switch() == []
+  expect user.look(52, 55, 10ms) + user.pointer.hit_switch() == [:click("erase")]
+}
+
+test "the offset says which target the latest sample lies on" {
+  var user = User([tile("guide", 300, 0), delete, save])
+  expect user.hit_at(330, 50) == [:click("guide")] and user.pointer.confirm("guide")
+  expect user.pointer.offset() == Point(5.0, 0.0)
+  expect user.look(7, 12, 400ms) + user.look(35, 12, 10ms) + user.pointer.hit_switch() == []
+  expect user.look(34, 12, 10ms) + user.pointer.hit_switch() == [:click("delete")]
+}
+
+test "a hit between neighbors asks for magnification, wherever the latest sample lies" {
+  var user = User([delete, save])
+  expect user.look(12, 12, 400ms) + user.look(52, 12, 150ms) == []
+  expect user.pointer.hit_switch() is [:magnify(_)]
+}
