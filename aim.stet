@@ -101,6 +101,21 @@ fn uncovered(targets: [Target], window: Rect) -> List<Target> {
   visible
 }
 
+// Whether the live target that shows at this point, if there is one, has another id.
+pub spec fn shows_another(layout: [Target], mode: Mode, point: Point, id: Str) -> Bool {
+  any at, target in layout {
+    target.id != id
+      and is_live_at(target, mode, point)
+      and every upper in layout[at + 1..] { not is_live_at(upper, mode, point) }
+  }
+}
+
+spec fn is_live_at(target: Target, mode: Mode, point: Point) -> Bool {
+  target.is_live(mode)
+    and target.bounds.left <= point.x <= target.bounds.right
+    and target.bounds.top <= point.y <= target.bounds.bottom
+}
+
 spec fn is_nearest(target: Target, layout: [Target], mode: Mode, point: Point) -> Bool {
   target.is_live(mode) and every other in layout {
     if other.is_live(mode) {

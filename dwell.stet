@@ -372,12 +372,14 @@ pub fn Pointer.hit_switch(edit self) -> List<Action> {
       and @has_acted(old self, position, latest.at, chosen(result))
   }
 
-  // Whatever fires, it isn't the target that last fired, and doesn't lie under the last action.
+  // Whatever fires, it isn't the target that last fired, and doesn't lie under the last action. Nor
+  // was the user last seen on a different one.
   claim if result.size > 0 and chosen(result) is not [:magnify(_)] {
     @gaze.position() is some(position) and any target in @targets {
       is_for(chosen(result), target)
         and not (old @latch).holds(target, position, @settings)
         and (old @latch).spent?.target.id != target.id
+        and not (old self).is_seen_on_another(target)
     }
   }
 
@@ -792,6 +794,12 @@ spec fn Pointer.is_ready_to_act(self) -> Bool {
   position = @gaze.position() else return false
   watched = @watched_from(position)
   @gaze.motion is :steady and watched.size > 0 and not @latch.covers(position, watched, @settings)
+}
+
+spec fn Pointer.is_seen_on_another(self, target: Target) -> Bool {
+  @gaze.previous is some(latest)
+    and latest.position is some(point)
+    and aim.shows_another(@targets, @mode, @drift.correct(point), target.id)
 }
 
 // Whether it has done all that a full dwell of a look at this position does.
