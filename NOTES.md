@@ -1,11 +1,5 @@
 # Notes
 
-## Open questions about the spec
-- **Should the switch fire in a look that has already acted, or on a held target?** It doesn't. The
-  ticket asks it to fire whatever I'm looking at, but doesn't lift rules 1 and 8, so they win. A
-  double letter therefore takes a glance away between the two hits. The alternative is to let each
-  hit fire, but then a switch that bounces, or a hit just after the dwell's click, would act twice.
-
 ## Rules that must always hold
 1. However long I keep looking at something, it's activated only once. So one continuous look
    presses only once, and nothing but a pressed repeater ever repeats.
@@ -111,5 +105,8 @@
 - Between neighbors, it chooses neither, and asks for magnification at once (rule 3).
 - It does nothing unless the latest sample shows a steady look, a live target is within reach, and
   the look isn't spent. One sample back inside the look after a blink is steady enough.
+- So it doesn't fire in a look that has acted, or on a held target (rules 1 and 8).
+- A hit that would fire a target does nothing if the latest sample itself, with the offset, lies on
+  a different live target. Edges count, and where targets overlap, it lies on the top one.
 - A hit that does nothing returns no actions and changes nothing. It isn't saved for later, and
   doesn't bring a release that's waiting.

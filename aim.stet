@@ -41,6 +41,14 @@ pub fn candidates(layout: [Target], mode: Mode, point: Point, settings: Settings
   visible
 }
 
+// Whether the point lies on a live target with another id. Where they overlap, it's on the top one.
+pub fn is_on_another(layout: [Target], mode: Mode, point: Point, id: Str) -> Bool {
+  claim result == shows_another(layout, mode, point, id)
+
+  layout.last_where(target => target.is_live(mode) and target.bounds.has(point)) is some(top)
+    and top.id != id
+}
+
 // Whether a later live target hides part of this one. A sliver, such as a shared border, doesn't
 // count.
 pub fn is_partly_covered(target: Target, layout: [Target], mode: Mode, settings: Settings) -> Bool {

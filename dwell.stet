@@ -358,11 +358,12 @@ pub fn Pointer.feed(edit self, sample: Sample) -> Frame fails OutOfOrder {
 
 // Call this when the user hits a switch. It does at once what a full dwell of the look at the
 // latest sample would. Unless that look is steady, has a target within reach and isn't spent, it
-// returns no actions and changes nothing.
+// returns no actions and changes nothing. Nor does it fire one target if that sample is on another.
 pub fn Pointer.hit_switch(edit self) -> List<Action> {
   claim is_allowed(old @mode, result, @mode) and is_paired(old @press, result, @press)
 
-  // It acts just when the look is steady, has a candidate and isn't spent.
+  // It acts just when the look is steady, has a candidate and isn't spent, unless the user has left
+  // its one candidate for another target.
   claim (result.size > 0) == (old self).is_ready_to_act()
   claim if result.size == 0 { identical(self, old self) }
   claim if result.size > 0 {
@@ -389,7 +390,14 @@ pub fn Pointer.hit_switch(edit self) -> List<Action> {
   cursor = @drift.correct(position)
   watched = aim.candidates(@targets, @mode, cursor, @settings)
   if watched.is_empty() or @latch.would_close(position, cursor, watched, @settings) { return [] }
+  if watched is [only] and @has_left(only, latest) { return [] }
   @act(watched, position, latest.at)
+}
+
+// After a small move, the cursor takes a while to leave a target. The latest sample doesn't.
+fn Pointer.has_left(self, target: Target, latest: Sample) -> Bool {
+  latest.position is some(point)
+    and aim.is_on_another(@targets, @mode, @drift.correct(point), target.id)
 }
 
 // Says that the latest choice, of this target, was what the user meant, so that the offset can
@@ -793,7 +801,10 @@ spec fn Pointer.is_still_filling(self, before: Pointer, cursor: Point, time: Dur
 spec fn Pointer.is_ready_to_act(self) -> Bool {
   position = @gaze.position() else return false
   watched = @watched_from(position)
-  @gaze.motion is :steady and watched.size > 0 and not @latch.covers(position, watched, @settings)
+  @gaze.motion is :steady
+    and watched.size > 0
+    and not @latch.covers(position, watched, @settings)
+    and not (watched is [only] and @is_seen_on_another(only))
 }
 
 spec fn Pointer.is_seen_on_another(self, target: Target) -> Bool {

@@ -68,6 +68,7 @@ type Session {
   rng: random.Rng,
   now: Duration = 0s,
   was_seen: Bool = false,
+  latest_position: Point? = none,
   steady_gaze: Point? = none,  // It's none unless the latest sample showed a steady look.
   seen_since_action: Duration = 0s,
   is_resting: Bool = false,
@@ -113,6 +114,7 @@ fn Session.report(edit self, position: Point?) {
   @now += 20ms
   if @was_seen and position is not none { @seen_since_action += 20ms }
   @was_seen = position is not none
+  @latest_position = position
 
   frame = @pointer.feed(Sample { at: @now, position })
   for ring in frame.rings {
@@ -278,6 +280,15 @@ fn Session.full_dwell(self) -> List<Action> {
   patient.stare(gaze).filter(action => action is not :repeat(_, _) | :release(_))
 }
 
+// Whether these actions fire a target other than the one that the latest sample lies on.
+fn Session.has_moved_on_from(self, actions: [Action]) -> Bool {
+  gaze = @latest_position else return false
+  place = Place { cursor: Point(gaze.x + @pointer.offset().x, gaze.y + @pointer.offset().y), gaze }
+  live = @pointer.targets.filter(target => target.is_live(@pointer.mode))
+  top = live.last_where(target => place.is_over(target.bounds)) else return false
+  actions is not [:magnify(_)] and not could_cause(top, actions)
+}
+
 // A drop's place and a request's area may differ by rounding.
 fn gist(action: Action) -> Text {
   match action {
@@ -295,7 +306,9 @@ test "a hit does just what a full dwell of the latest look would" (seed: u32, st
     for event in events.first_items(2) { session.undergo(event) }
     var trial = copy session.pointer
     chosen = trial.hit_switch().filter(action => action is not :release(_))
-    expect chosen.map(gist) == session.full_dwell().map(gist)
+    var expected = session.full_dwell()
+    if session.has_moved_on_from(expected) { expected = [] }
+    expect chosen.map(gist) == expected.map(gist)
     session.hit_switch()
   }
 }
