@@ -52,3 +52,29 @@ test "reading along a wide toggle doesn't undo it, even if it keeps its id" {
   user.pointer.set_targets([rest])
   expect user.look(300, 50, 3s) + user.look(50, 50, 3s) + user.pointer.hit_switch() == []
 }
+
+type Side = Int where 1 <= it <= 3000
+type Place = Int where 0 <= it <= 1000
+
+// The user can only look at a screen of 1,000 pixels square. A rest target is left out, since its
+// twin needs a look off it altogether.
+test "whatever fired last and however large the wake target is, the eyes alone can wake" (
+  width: Side,
+  height: Side,
+  rounds: List<(Role, Bool, Place, Place)>,
+) {
+  wake = Target { ..screen, bounds: Rect(0.0, 0.0, F64(width), F64(height)) }
+  var user = User([])
+  for (role, has_same_id, across, down) in rounds {
+    if role is :rest { continue }
+    (x, y) = (across % width, down % height)
+    user.pointer.set_targets([
+      Target { ..wake, id: if has_same_id { "screen" } else { "twin" }, role },
+    ])
+    _ = user.look(1000, 1000, 200ms) + user.look(x, y, 1s) + user.pointer.rest()
+    user.pointer.set_targets([wake])
+
+    // One of two opposite corners is far from the last action, wherever that was.
+    expect user.look(0, 0, 200ms) + user.look(1000, 1000, 200ms) + user.look(x, y, 2s) == [:wake]
+  }
+}
