@@ -1,5 +1,11 @@
 # Notes
 
+## Open questions about the spec
+- **What if a wake target fills the screen, and has the id or bounds of a rest target that fired?**
+  It needs a look off it altogether, so the eyes can only wake it if the tracker sees beyond the
+  screen. The ticket asks for rule 15, but also that all stays as it was after a rest target, and I
+  took that as its exception. README.md tells apps to leave room beside a toggle.
+
 ## Rules that must always hold
 1. However long I keep looking at something, it's activated only once. So one continuous look
    presses only once, and nothing but a pressed repeater ever repeats.
@@ -17,6 +23,7 @@
 12. The switch only fires a target that I'm seen looking at steadily.
 13. An app that never reports the switch is unaffected by it.
 14. A glance too short to settle never outlasts a loss of tracking longer than the longest gap.
+15. However large the wake target is, I can wake again with my eyes alone.
 
 ## Other rules that a user would notice
 - A ring starts once a look has settled, so a click by dwell takes `settle` plus `dwell`.
@@ -35,7 +42,7 @@
 - A target that isn't watched loses attention twice as fast as it gained it.
 - Time spent between neighbors counts toward magnifying them, and never toward activating one.
 - Lost tracking never ends a look that has acted, however long it lasts. So closing the eyes isn't a
-  way to click again, and a second target that fills the screen can't fire. Strays around a blink
+  way to click again, and a second page that fills the screen can't fire. Strays around a blink
   are a look away only if they settle by themselves.
 - The same place acts again after a look more than 80 pixels away (`look_radius` plus `wander`), a
   whole dwell away, or another action, except as the hold below says.
@@ -51,6 +58,9 @@
   it.
 - A target with the same id or the same bounds as the one that fired needs a look away from it
   altogether. A look at another target counts, even if that one is held.
+- The wake target alone is freed sooner, by a steady look more than 80 pixels from the last action,
+  even within its bounds, and before or during the rest. That doesn't apply if what last fired was
+  then a rest target.
 - Once the gaze has been more than 80 pixels from where a target fired, even without leaving it, a
   look between that target and another asks for magnification. Either can then be chosen.
 - The next target, unless it's held, starts to charge as soon as the gaze is off the one that fired.

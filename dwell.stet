@@ -373,13 +373,14 @@ pub fn Pointer.hit_switch(edit self) -> List<Action> {
       and @has_acted(old self, position, latest.at, chosen(result))
   }
 
-  // Whatever fires, it isn't the target that last fired, and doesn't lie under the last action. Nor
-  // was the user last seen on a different one.
+  // Whatever fires, it doesn't lie under the last action, and the user wasn't last seen on another
+  // target. Nor is it the one that last fired, unless it wakes, and didn't start the rest.
   claim if result.size > 0 and chosen(result) is not [:magnify(_)] {
     @gaze.position() is some(position) and any target in @targets {
       is_for(chosen(result), target)
         and not (old @latch).holds(target, position, @settings)
-        and (old @latch).spent?.target.id != target.id
+        and ((old @latch).spent?.target.id != target.id
+          or (target.role is :wake and (old @latch).spent?.started_rest == false))
         and not (old self).is_seen_on_another(target)
     }
   }
@@ -868,6 +869,7 @@ spec fn Pointer.has_latched(self, position: Point, actions: [Action]) -> Bool {
     and (actions is [:magnify(_)]
       or (@latch.spent is some(spent)
         and is_for(actions, spent.target)
+        and spent.started_rest == (spent.target.role is :rest)
         and identical(spent.anchor, Anchor { point: position })))
 }
 

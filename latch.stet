@@ -15,7 +15,8 @@ pub data Anchor { point: Point, time_away: Span = 0s }
 // The target that fired.
 pub data Spent {
   target: Target,
-  anchor: Anchor,  // The last place where the gaze was on it.
+  anchor: Anchor,      // The last place where the gaze was on it.
+  started_rest: Bool,  // Its role can't say, since a toggle may keep its id as it turns to wake.
 }
 
 // Where the cursor and the uncorrected gaze were at the last action. No target under that cursor
@@ -36,7 +37,7 @@ pub fn Latch.closed_at(gaze: Point, cursor: Point, target: Target?) -> Latch {
   anchor = Anchor { point: gaze }
   Latch {
     spot: anchor,
-    spent: target.map(fired => Spent { target: fired, anchor }),
+    spent: target.map(fired => Spent { target: fired, anchor, started_rest: fired.role is :rest }),
     hold: Hold { cursor, gaze },
     is_closed: true,
   }
@@ -69,7 +70,8 @@ pub fn Latch.follow_look(
 
       // A new look between this target and another may ask for magnification. Otherwise a target
       // that fills the screen would lock the user out of the small ones on it.
-      if watched.size <= 1 or @hold is not none { @is_closed = true }
+      is_exempt = watched.size > 1 or (watched is [only] and spent.spares(only))
+      if not is_exempt or @hold is not none { @is_closed = true }
     } else if spent.anchor.leave(gaze, time, settings) {
       @spent = none
     }
@@ -80,6 +82,10 @@ pub fn Latch.follow_look(
     @is_closed = true
   }
 }
+
+// A wake target may be too large to look away from, so a new look within it will do. But reading
+// along a wide rest toggle mustn't undo it.
+fn Spent.spares(self, target: Target) -> Bool { target.role is :wake and not @started_rest }
 
 // Whether a steady look here, with these candidates, is spent. Between samples, `is_closed` can't
 // say, since the layout, the mode or the offset may have changed.
@@ -124,12 +130,13 @@ pub fn Latch.follow_layout(edit self, layout: [Target]) {
 
 // Whether a steady look here, with these candidates, is on the spot or the target that acted, or
 // on just a held target. Once the gaze has been far from where it acted, a look at that target
-// with other candidates too isn't.
+// with other candidates too isn't, and nor is one at the wake target, unless a rest target fired.
 pub spec fn Latch.covers(self, gaze: Point, watched: [Target], settings: Settings) -> Bool {
   @is_on_spot(gaze, settings)
     or (@spent is some(spent)
       and spent.is_among(watched)
-      and (watched.size == 1 or @has_stayed_near(gaze, settings)))
+      and (@has_stayed_near(gaze, settings)
+        or (watched.size == 1 and (watched[0].role is not :wake or spent.started_rest))))
     or (watched is [only] and @holds(only, gaze, settings))
 }
 
@@ -187,6 +194,7 @@ pub spec fn Latch.remembers(
         or spent.is_among(watched)
         or (@is_closed and watched.size == 0)
       identical(after.target, spent.target)
+        and after.started_rest == spent.started_rest
         and if is_back {
           identical(after.anchor, Anchor { point: gaze })
         } else {
@@ -224,4 +232,5 @@ pub spec fn Latch.is_same_look_as(self, other: Latch) -> Bool {
     and identical(@spent?.anchor, other.spent?.anchor)
     and identical(@hold, other.hold)
     and @spent?.target.id == other.spent?.target.id
+    and @spent?.started_rest == other.spent?.started_rest
 }
