@@ -95,3 +95,98 @@ test "following a row that hasn't fired clicks just that row" {
   scene.stare(2s)
   expect scene.timeline == [(710ms, :click("b"))]
 }
+
+type Speed = Int where -40 <= it <= 40  // In eighths of a pixel for each sample.
+type Leap = Int where -300 <= it <= 300
+type Ticks = Int where 1 <= it <= 150
+type Side = Int where 4 <= it <= 120
+type Percent = Int where 0 <= it <= 99
+
+type Leg =
+  | glide(Speed, Speed, Ticks)
+  | glide_unseen(Speed, Speed, Ticks)
+  | leap(Leap, Leap)
+  | pause(Ticks)
+
+fn step_of(across: Speed, along: Speed) -> Point { Point(F64(across) / 8.0, F64(along) / 8.0) }
+
+// It's never a whole number, so rounding can't decide whether a look is clear.
+fn part_of(side: Side, percent: Percent) -> F64 { F64(side * percent / 100) + 0.5 }
+
+fn Scene.travel(edit self, leg: Leg) {
+  match leg {
+    :glide(across, along, ticks) => @follow(step_of(across, along), ticks * 10ms)
+    :glide_unseen(across, along, ticks) => for _ in 0..ticks {
+      @move(step_of(across, along))
+      @turn(step_of(across, along))
+      @timeline += @user.timed_hold(none, 10ms)
+    }
+    :leap(across, along) => @follow(Point(F64(across), F64(along)), 10ms)
+    :pause(ticks) => @stare(ticks * 10ms)
+  }
+}
+
+fn Leg.standing_still(self) -> Leg {
+  match self {
+    :glide(_, _, ticks) | :pause(ticks) => :pause(ticks)
+    :glide_unseen(_, _, ticks) => :glide_unseen(0, 0, ticks)
+    :leap(_, _) => :pause(1)
+  }
+}
+
+// All that has happened, without the places.
+fn Scene.gist(self) -> List<Text> {
+  @timeline.map(((at, action)) => {
+    if action is :magnify(request) { "{at} magnify {request.between}" } else { "{at} {action}" }
+  })
+}
+
+test "following any point of a row does just what it would if the list stood still" (
+  height: Side,
+  aim: Percent,
+  role: Role,
+  is_hitting: Bool,
+  legs: List<Leg>,
+) {
+  layout = rows(height).map(row => if row.id == "b" { Target { ..row, role } } else { row })
+  var scene = Scene {
+    ..Scene(layout, Point(150.0, F64(height) + part_of(height, aim))),
+    is_hitting,
+  }
+
+  var still = copy scene
+  for leg in legs + [:pause(150)] {
+    scene.travel(leg)
+    still.travel(leg.standing_still())
+  }
+
+  expect scene.gist() == still.gist()
+  expect scene.actions().count(action => action is not :repeat(_, _) | :release(_)) <= 1
+}
+
+const page = Target { id: "page", bounds: Rect(-5000.0, -5000.0, 10000.0, 10000.0) }
+
+test "following a target that has fired does nothing, whatever it passes over or under" (
+  side: Side,
+  aim: (Percent, Percent),
+  head_start: Ticks,
+  others: List<(Leap, Leap, Bool)>,
+  legs: List<Leg>,
+) {
+  duck = Target { id: "duck", bounds: Rect(-10.0, -10.0, F64(side + 20), F64(side + 20)) }
+  var scene = Scene([duck], Point(part_of(side, aim.0), part_of(side, aim.1)))
+  scene.stare(1s)
+
+  // The eyes only start after it once it has gone a few pixels.
+  scene.scroll(down(0.0625), head_start * 10ms)
+  scene.follow(down(0.0625), 10ms)
+  scene.under = [page]
+  for at, (x, y, is_on_top) in others {
+    other = tile("{at}", x, y)
+    if is_on_top { scene.over.push(other) } else { scene.under.push(other) }
+  }
+
+  scene.is_hitting = true
+  for leg in legs + [:pause(150)] { scene.travel(leg) }
+  expect scene.actions() == [:click("duck")]
+}
