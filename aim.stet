@@ -41,6 +41,13 @@ pub fn candidates(layout: [Target], mode: Mode, point: Point, settings: Settings
   visible
 }
 
+// The nearest live target that's no farther than the limit, or the top one of several.
+pub fn nearest_target(layout: [Target], mode: Mode, point: Point, limit: F64) -> Target? {
+  nearest = nearest_distance(layout, mode, point)
+  if nearest > limit { return none }
+  layout.last_where(target => target.is_live(mode) and target.bounds.distance_to(point) == nearest)
+}
+
 // Whether the point lies on a live target with another id. Where they overlap, it's on the top one.
 pub fn is_on_another(layout: [Target], mode: Mode, point: Point, id: Str) -> Bool {
   claim result == shows_another(layout, mode, point, id)

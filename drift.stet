@@ -10,7 +10,7 @@ pub type Drift { pub readonly offset: Point = Point(0.0, 0.0), unconfirmed: Choi
 
 pub fn Drift.new() -> Drift { Drift {} }
 
-pub fn Drift.correct(self, gaze: Point) -> Point { Point(gaze.x + @offset.x, gaze.y + @offset.y) }
+pub fn Drift.correct(self, gaze: Point) -> Point { gaze.plus(@offset) }
 
 pub fn Drift.note_choice(edit self, take target: Target, gaze: Point, is_partly_covered: Bool) {
   @unconfirmed = Choice { target, gaze, is_partly_covered }

@@ -14,6 +14,7 @@ import ./geometry
 import ./latch { Anchor, Hold, Latch }
 import ./magnifier
 import ./presses { Press }
+import ./pursuit { Pursuit }
 import ./targets
 import ./tuning
 
@@ -85,6 +86,7 @@ pub type Pointer {
   pub readonly targets: List<Target> = [],
   pub readonly mode: Mode = :pointing,
   gaze: Gaze = Gaze(),
+  pursuit: Pursuit = Pursuit(),
   charges: Charges = Charges(),
   latch: Latch = Latch {},
   drift: Drift = Drift(),
@@ -155,6 +157,7 @@ pub fn Pointer.set_targets(edit self, take targets: List<Target>) fails LayoutEr
   check_layout(targets)
   @charges.retain(id => role_of(id, targets) == role_of(id, @targets))
   @latch.follow_layout(targets)
+  @pursuit.follow_layout(@targets, targets, @mode, @drift, @settings)
   if edit @press is some(press) { press.follow_layout(targets) }
   @targets = targets
 }
@@ -328,6 +331,7 @@ pub fn Pointer.feed(edit self, sample: Sample) -> Frame fails OutOfOrder {
     fail OutOfOrder { at: sample.at, previous: previous.at }
   }
 
+  @pursue(sample)
   interval = @gaze.follow(sample, @settings)
   if interval.is_stale { @charges = Charges() }
   position = @gaze.position()
@@ -397,6 +401,7 @@ pub fn Pointer.hit_switch(edit self) -> List<Action> {
 
 // After a small move, the cursor takes a while to leave a target. The latest sample doesn't.
 fn Pointer.has_left(self, target: Target, latest: Sample) -> Bool {
+  if @pursuit.is_behind_another(target.id) { return true }
   latest.position is some(point)
     and aim.is_on_another(@targets, @mode, @drift.correct(point), target.id)
 }
@@ -477,6 +482,16 @@ pub fn Pointer.restart_tracking(edit self) {
   @gaze = Gaze()
   @charges = Charges()
   if edit @press is some(press) { press.is_over = true }
+}
+
+// Following a moving target is one look, so the look goes along with it, and stays spent if it was.
+fn Pointer.pursue(edit self, sample: Sample) {
+  point = sample.point() else return
+  stride = @pursuit.follow(sample, @gaze, @latch, @drift, @settings) else return
+  @gaze.carry(stride.lag)
+  if stride.is_spent or @latch.has_spent(stride.target) {
+    @latch.trail = Anchor { point: @gaze.steadied(point, @settings) }
+  }
 }
 
 // Charges what a steady look is on, and acts once a charge is full or a repeat is due.
@@ -582,6 +597,7 @@ fn Pointer.act(edit self, watched: [Target], position: Point, now: Duration) -> 
 
   cursor = @drift.correct(position)
   released = @release()
+  @pursuit.spend()
   @charges = Charges()
   if watched is [target] {
     @latch = Latch.closed_at(position, cursor, target)

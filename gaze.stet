@@ -42,6 +42,12 @@ pub fn Gaze.new() -> Gaze { Gaze {} }
 // The steadied position. It holds still through a blink or a stray sample.
 pub fn Gaze.position(self) -> Point? { @look?.center else @landing?.center }
 
+// The steadied position if the point is part of it, and otherwise the point itself.
+pub fn Gaze.steadied(self, point: Point, settings: Settings) -> Point {
+  position = @position() else return point
+  if position.distance_to(point) <= settings.look_radius { position } else { point }
+}
+
 // The caller has checked that the sample is no earlier than the previous one.
 pub fn Gaze.follow(edit self, sample: Sample, settings: Settings) -> Interval {
   claim result.tracked == seen_between(old @previous, sample, settings)
@@ -95,13 +101,19 @@ pub fn Gaze.follow(edit self, sample: Sample, settings: Settings) -> Interval {
   Interval { tracked, steady, is_interrupted, is_stale }
 }
 
-fn Sample.point(self) -> Point? {
+// Moves what it remembers along with a target that's followed, so that the position doesn't lag.
+pub fn Gaze.carry(edit self, shift: Point) {
+  if edit @look is some(look) { look.center = look.center.plus(shift) }
+  if edit @landing is some(landing) { landing.center = landing.center.plus(shift) }
+}
+
+internal fn Sample.point(self) -> Point? {
   point = try @position
   if point.is_finite() { point } else { none }
 }
 
 // Nobody knows when tracking was lost or came back between two samples, so both have to be good.
-fn Gaze.tracked_until(self, sample: Sample, settings: Settings) -> Span {
+pub fn Gaze.tracked_until(self, sample: Sample, settings: Settings) -> Span {
   previous = @previous else return 0s
   if previous.point() is none or sample.point() is none { return 0s }
   gap = sample.at - previous.at
@@ -164,10 +176,14 @@ fn Cluster.absorb(edit self, point: Point, tracked: Span, settings: Settings) ->
   if @center.distance_to(point) > settings.look_radius { return false }
   @samples += 1.0
   @support += tracked
-  memory = settings.smoothing + tracked
-  recent = if memory > 0s { tracked.float_seconds() / memory.float_seconds() } else { 1.0 }
-  @center = @center.toward(point, max(1.0 / @samples, recent))
+  @center = @center.toward(point, max(1.0 / @samples, weight_of(tracked, settings.smoothing)))
   true
+}
+
+// How much a sample counts for in an average over about this much of the past.
+pub fn weight_of(tracked: Span, past: Span) -> F64 {
+  memory = past + tracked
+  if memory > 0s { tracked.float_seconds() / memory.float_seconds() } else { 1.0 }
 }
 
 pub spec fn is_seen(sample: Sample) -> Bool {

@@ -12,6 +12,8 @@ pub fn Point.distance_to(self, other: Point) -> F64 {
   (across * across + down * down).sqrt()
 }
 
+internal fn Point.plus(self, shift: Point) -> Point { Point(@x + shift.x, @y + shift.y) }
+
 // The point that's the given fraction of the way from this one to the goal.
 pub fn Point.toward(self, goal: Point, fraction: F64) -> Point {
   Point(@x + (goal.x - @x) * fraction, @y + (goal.y - @y) * fraction)
@@ -58,6 +60,16 @@ pub fn Rect.has(self, point: Point) -> Bool {
 
 pub fn Rect.contains(self, other: Rect) -> Bool {
   @left <= other.left and @top <= other.top and other.right <= @right and other.bottom <= @bottom
+}
+
+// How far a place on the rectangle goes, as the rectangle moves and stretches into the other.
+internal fn Rect.shift_at(self, place: Point, other: Rect) -> Point {
+  across = (place.x - @left) / @width()
+  down = (place.y - @top) / @height()
+  Point(
+    other.left - @left + across * (other.width() - @width()),
+    other.top - @top + down * (other.height() - @height()),
+  )
 }
 
 // The part that's inside the window. It has no area if they don't overlap.

@@ -27,6 +27,7 @@ pub data Hold { cursor: Point, gaze: Point }
 // the gaze wanders over. Each is forgotten once the user has clearly left it.
 pub data Latch {
   spot: Anchor? = none,
+  trail: Anchor? = none,  // A second spot, which goes along as a spent look follows a target.
   spent: Spent? = none,
   hold: Hold? = none,
   is_closed: Bool = false,
@@ -54,15 +55,9 @@ pub fn Latch.follow_look(
 ) {
   if @hold is some(hold) and is_far(hold.gaze, gaze, settings) { @hold = none }
 
-  @is_closed = false
-  if edit @spot is some(spot) {
-    if spot.point.distance_to(gaze) <= settings.look_radius {
-      spot.time_away = 0s
-      @is_closed = true
-    } else if spot.leave(gaze, time, settings) {
-      @spot = none
-    }
-  }
+  @is_closed = @has_spot_at(gaze, settings)
+  follow_spot(edit @spot, gaze, time, settings)
+  follow_spot(edit @trail, gaze, time, settings)
 
   if edit @spent is some(spent) {
     if @is_closed or is_on(spent.target, cursor, watched, settings) {
@@ -81,6 +76,29 @@ pub fn Latch.follow_look(
   if @hold is some(hold) and watched is [only] and only.bounds.has(hold.cursor) {
     @is_closed = true
   }
+}
+
+pub fn Latch.has_spot_at(self, gaze: Point, settings: Settings) -> Bool {
+  (@spot is some(spot) and spot.is_near(gaze, settings))
+    or (@trail is some(trail) and trail.is_near(gaze, settings))
+}
+
+// Whether this is the target that fired, and needs a look away from it altogether.
+pub fn Latch.has_spent(self, target: Target) -> Bool {
+  @spent is some(spent) and spent.target.id == target.id and not spent.spares(target)
+}
+
+fn follow_spot(edit spot: Anchor?, gaze: Point, time: Span, settings: Settings) {
+  edit anchor = spot else return
+  if anchor.is_near(gaze, settings) {
+    anchor.time_away = 0s
+  } else if anchor.leave(gaze, time, settings) {
+    spot = none
+  }
+}
+
+fn Anchor.is_near(self, gaze: Point, settings: Settings) -> Bool {
+  @point.distance_to(gaze) <= settings.look_radius
 }
 
 // A wake target may be too large to look away from, so a new look within it will do. But reading
@@ -158,7 +176,8 @@ spec fn Spent.is_among(self, watched: [Target]) -> Bool {
 }
 
 spec fn Latch.is_on_spot(self, gaze: Point, settings: Settings) -> Bool {
-  @spot is some(spot) and spot.point.distance_to(gaze) <= settings.look_radius
+  (@spot is some(spot) and spot.point.distance_to(gaze) <= settings.look_radius)
+    or (@trail is some(trail) and trail.point.distance_to(gaze) <= settings.look_radius)
 }
 
 spec fn Latch.has_stayed_near(self, gaze: Point, settings: Settings) -> Bool {
@@ -174,17 +193,6 @@ pub spec fn Latch.remembers(
   time: Duration,
   settings: Settings,
 ) -> Bool {
-  keeps_spot = match (before.spot, @spot) {
-    (none, after) => after is none
-    (some(spot), none) => spot.is_left(gaze, time, settings)
-      and not (spot.point.distance_to(gaze) <= settings.look_radius)
-    (some(spot), some(after)) => if spot.point.distance_to(gaze) <= settings.look_radius {
-      identical(after, Anchor { point: spot.point })
-    } else {
-      after.lingers(spot, gaze, time, settings)
-    }
-  }
-
   keeps_target = match (before.spent, @spent) {
     (none, after) => after is none
     (some(spent), none) => spent.anchor.is_left(gaze, time, settings)
@@ -205,7 +213,29 @@ pub spec fn Latch.remembers(
 
   keeps_hold =
     identical(@hold, if before.has_stayed_near(gaze, settings) { before.hold } else { none })
-  keeps_spot and keeps_target and keeps_hold
+  keeps_spot(before.spot, @spot, gaze, time, settings)
+    and keeps_spot(before.trail, @trail, gaze, time, settings)
+    and keeps_target
+    and keeps_hold
+}
+
+spec fn keeps_spot(
+  before: Anchor?,
+  after: Anchor?,
+  gaze: Point,
+  time: Duration,
+  settings: Settings,
+) -> Bool {
+  match (before, after) {
+    (none, _) => after is none
+    (some(spot), none) => spot.is_left(gaze, time, settings)
+      and not (spot.point.distance_to(gaze) <= settings.look_radius)
+    (some(spot), some(kept)) => if spot.point.distance_to(gaze) <= settings.look_radius {
+      identical(kept, Anchor { point: spot.point })
+    } else {
+      kept.lingers(spot, gaze, time, settings)
+    }
+  }
 }
 
 spec fn Anchor.is_left(self, gaze: Point, time: Duration, settings: Settings) -> Bool {
@@ -229,6 +259,7 @@ spec fn Anchor.lingers(
 pub spec fn Latch.is_same_look_as(self, other: Latch) -> Bool {
   @is_closed == other.is_closed
     and identical(@spot, other.spot)
+    and identical(@trail, other.trail)
     and identical(@spent?.anchor, other.spent?.anchor)
     and identical(@hold, other.hold)
     and @spent?.target.id == other.spent?.target.id

@@ -190,3 +190,118 @@ test "following a target that has fired does nothing, whatever it passes over or
   for leg in legs + [:pause(150)] { scene.travel(leg) }
   expect scene.actions() == [:click("duck")]
 }
+
+test "following the gap between two rows doesn't bring either within reach" {
+  var scene = Scene { ..Scene([rows(66)[0], rows(66)[2]], Point(150.0, 96.5)), is_hitting: true }
+  scene.stare(10ms)
+  scene.follow(down(6.0), 10ms)
+  scene.stare(1s)
+  scene.follow(down(1.5), 2s)
+  expect scene.timeline == []
+}
+
+test "a row that was clicked, and then read along, can be followed at its edge" {
+  var scene = Scene(rows(), Point(50.0, 45.0))
+  scene.stare(1s)
+  scene.eyes = Point(250.0, 45.0)
+  scene.is_hitting = true
+  scene.stare(1s)
+  scene.follow(down(1.5), 1s)
+  scene.turn(down(each(-14.0, 14.0)))
+  scene.follow(down(1.5), 2s)
+  scene.stare(2s)
+  expect scene.timeline == [(710ms, :click("b"))]
+}
+
+test "the layout may come less often than the samples, and be early or late" {
+  (ticks, lead) = (each(2, 5, 10), each(0, 1))
+  var scene = Scene()
+  scene.stare(each(10ms, 1s))
+  for tick in 0..200 {
+    if tick % ticks == ticks / 2 - lead { scene.move(down(1.5 * F64(ticks))) }
+    scene.turn(down(1.5))
+    scene.stare(10ms)
+  }
+
+  scene.stare(2s)
+  expect scene.actions() == [:click("b")]
+}
+
+test "eyes that catch up with each notch of a wheel are still one look" {
+  var scene = Scene()
+  scene.stare(1s)
+  notch = down(each(20.0, 30.0, 60.0, 100.0))
+  for _ in 0..8 {
+    scene.move(notch)
+    scene.stare(150ms)
+    scene.turn(notch)
+    scene.stare(1s)
+  }
+
+  expect scene.timeline == [(710ms, :click("b"))]
+}
+
+test "a row can be followed as the list zooms" {
+  var scene = Scene { ..Scene(), is_hitting: true }
+  for height in 30..230 {
+    scene.user.pointer.set_targets(rows(height))
+    scene.eyes = Point(150.0, F64(height) * 1.4)
+    scene.stare(10ms)
+  }
+
+  expect scene.timeline == [(110ms, :click("b"))]
+}
+
+test "a hit between a row's move and the next sample doesn't click its neighbor" {
+  var scene = Scene()
+  scene.follow(down(30.0), 300ms)
+  scene.move(down(30.0))
+  expect scene.user.pointer.hit_switch() == []
+  scene.turn(down(30.0))
+  scene.stare(10ms)
+  expect scene.user.pointer.hit_switch() == [:click("b")]
+}
+
+// Follows B for a second after its click, then another row, and then B again. Returns the click of
+// that other row.
+fn click_after_a_jump(jump: F64, speed: F64) -> (Duration, Action) {
+  var scene = Scene(rows(60), Point(150.0, 90.0))
+  scene.stare(1s)
+  scene.follow(down(1.5), 1s)
+  for pixels in [jump, -jump] {
+    scene.turn(down(pixels))
+    scene.follow(down(speed), 2s)
+  }
+
+  expect scene.actions() is [:click("b"), _, :click("b")]
+  scene.timeline[1]
+}
+
+// In the last case, A has to pass through the spent spot first.
+test click_after_a_jump {
+  60.0, 0.0  => (2710ms, :click("c"))
+  -60.0, 0.0 => (2710ms, :click("a"))
+  60.0, 1.5  => (2710ms, :click("c"))
+  -60.0, 1.5 => (3270ms, :click("a"))
+}
+
+test "a list that scrolls under still eyes moves neither the cursor nor the spent spot" {
+  var scene = Scene { ..Scene(rows(60), Point(150.0, 90.0)), is_hitting: true }
+  scene.stare(1s)
+  scene.scroll(down(1.5), 400ms)
+  scene.stare(2s)
+  expect scene.actions() == [:click("b")] and scene.user.frame?.cursor == scene.eyes
+}
+
+test "a list that scrolls behind a still button doesn't delay it" {
+  var scene = Scene { ..Scene(), over: [tile("stop", 100, 0)] }
+  scene.scroll(down(0.5), 2s)
+  expect scene.timeline == [(710ms, :click("stop"))]
+}
+
+test "a target that's magnified under the gaze hasn't moved, so a look at it is a new one" {
+  var user = User([tile("a", 0, 0), tile("b", 100, 0)])
+  [:magnify(request)] = user.look(100, 50, 1s) else panic("it should ask")
+  user.pointer.set_targets(request.layout(user.pointer.targets, Rect(0.0, 0.0, 480.0, 480.0)))
+  expect user.timed(260, 240, 1s) == [(1710ms, :click("b"))]
+}

@@ -62,3 +62,33 @@ test "a wandering gaze types a key again after a glance two keys away" {
     expect typist.look(center_of(5), 400ms) == []
   }
 }
+
+fn list_at(y: F64) -> List<Target> {
+  List.filled_by(41, row => {
+    Target { id: "{row}", bounds: Rect(0.0, y + (F64(row) - 20.5) * key_size, 300.0, key_size) }
+  })
+}
+
+// Looks at the middle row for a second, and for two more both during and after a scroll.
+fn watch_a_scroll(seed: Int, is_following: Bool) -> List<Action> {
+  var typist = Typist(seed, list_at(0.0)), aim = Point(150.0, 0.0)
+  var actions = typist.look(aim, 1s)
+  for tick in 1..=120 {
+    typist.pointer.set_targets(list_at(F64(tick) * 2.5))
+    if is_following { aim.y += 2.5 }
+    actions += typist.look(aim, period)
+  }
+
+  actions + typist.look(aim, 2s)
+}
+
+test "a wandering gaze seldom acts again as a list scrolls, whether it follows or stays" {
+  is_following = each(true, false)
+  tries = List.filled_by(200, seed => watch_a_scroll(seed, is_following))
+  expect tries.count(actions => actions.size != 1) <= 6
+  if is_following {
+    expect tries.all(
+      actions => actions.filter(action => action is :click(_)) is [] | [:click("20")]
+    )
+  }
+}
