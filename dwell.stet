@@ -146,6 +146,11 @@ pub fn Pointer.set_targets(edit self, take targets: List<Target>) fails LayoutEr
         or (identical(spent, before) and @targets.all(target => target.id != before.target.id)))
   }
 
+  // There's nothing to follow unless a target has moved.
+  claim if (old @pursuit).is_idle_in(@targets) and stands_still(old @targets, @targets) {
+    @pursuit.is_idle()
+  }
+
   // A press only changes by taking its target's new values, or by coming to its end.
   claim if succeeds {
     match (old @press, @press) {
@@ -205,11 +210,14 @@ pub fn Pointer.feed(edit self, sample: Sample) -> Frame fails OutOfOrder {
     seen > 0s and (old self).is_earned(chosen(result.actions), seen) and @charges.entries.size == 0
   }
 
+  // The look first goes along with any target that the sample has followed.
+  spec carried = (old self).after_pursuing(sample)
+
   // A look that holds and isn't spent gives all of its time to each candidate, and acts as soon as
   // one of them has had its dwell.
-  claim if succeeds and (old @gaze).is_continued_by(sample, @settings) { result.motion is :steady }
+  claim if succeeds and carried.gaze.is_continued_by(sample, @settings) { result.motion is :steady }
   claim if succeeds
-      and (old @gaze).is_continued_by(sample, @settings)
+      and carried.gaze.is_continued_by(sample, @settings)
       and chosen(result.actions).size == 0
       and not (old @latch.is_closed or result.is_spent) {
     result.cursor is some(cursor) and @is_still_filling(old self, cursor, seen)
@@ -285,7 +293,7 @@ pub fn Pointer.feed(edit self, sample: Sample) -> Frame fails OutOfOrder {
       and @has_latched(position, chosen(result.actions))
   }
 
-  claim if @gaze.motion is not :steady { identical(@latch, old @latch) }
+  claim if succeeds and @gaze.motion is not :steady { identical(@latch, carried.latch) }
 
   // Whatever fires, it doesn't lie under the last action, unless the gaze has clearly left there.
   claim if succeeds
@@ -302,7 +310,7 @@ pub fn Pointer.feed(edit self, sample: Sample) -> Frame fails OutOfOrder {
   claim if succeeds and result.motion is :steady {
     @gaze.position() is some(position)
       and result.cursor is some(cursor)
-      and (old self).respects_latch(position, cursor, seen, result.actions, @latch)
+      and carried.respects_latch(position, cursor, seen, result.actions, @latch)
   }
 
   // A press is released once, and only repeats before that. It starts with nothing gathered.
@@ -318,7 +326,7 @@ pub fn Pointer.feed(edit self, sample: Sample) -> Frame fails OutOfOrder {
       and result.cursor is some(cursor)
       and press.is_alone_in(aim.candidates(old @targets, old @mode, cursor, @settings))
     (is_watched and seen > 0s and @has_gathered(press, seen, sample.at, result.actions))
-      or (not (is_watched and (old @gaze).is_continued_by(sample, @settings))
+      or (not (is_watched and carried.gaze.is_continued_by(sample, @settings))
         and @has_paused(press, sample.at, result.actions))
   }
 
@@ -486,6 +494,15 @@ pub fn Pointer.restart_tracking(edit self) {
 
 // Following a moving target is one look, so the look goes along with it, and stays spent if it was.
 fn Pointer.pursue(edit self, sample: Sample) {
+  // It only moves the look and its trail. So it ends no hold, and frees no target that has fired.
+  claim identical(self, Pointer { ..old self, gaze: @gaze, pursuit: @pursuit, latch: @latch })
+  claim identical(@latch, Latch { ..old @latch, trail: @latch.trail })
+
+  // Among still targets, it does nothing.
+  claim if (old @pursuit).is_idle() {
+    @pursuit.is_idle() and identical(@gaze, old @gaze) and identical(@latch, old @latch)
+  }
+
   point = sample.point() else return
   stride = @pursuit.follow(sample, @gaze, @latch, @drift, @settings) else return
   @gaze.carry(stride.lag)
@@ -695,6 +712,12 @@ spec fn is_valid_layout(targets: [Target]) -> Bool {
   }
 }
 
+spec fn stands_still(before: [Target], after: [Target]) -> Bool {
+  every target in after {
+    every earlier in before { earlier.id != target.id or earlier.bounds == target.bounds }
+  }
+}
+
 // What a dwell or a call chose to do, which is all but its repeat and its release.
 spec fn chosen(actions: [Action]) -> [Action] {
   match actions {
@@ -815,13 +838,20 @@ spec fn Pointer.is_still_filling(self, before: Pointer, cursor: Point, time: Dur
   }
 }
 
+spec fn Pointer.after_pursuing(self, sample: Sample) -> Pointer {
+  var carried = self
+  carried.pursue(sample)
+  carried
+}
+
 spec fn Pointer.is_ready_to_act(self) -> Bool {
   position = @gaze.position() else return false
   watched = @watched_from(position)
   @gaze.motion is :steady
     and watched.size > 0
     and not @latch.covers(position, watched, @settings)
-    and not (watched is [only] and @is_seen_on_another(only))
+    and not (watched is [only]
+      and (@is_seen_on_another(only) or @pursuit.is_behind_another(only.id)))
 }
 
 spec fn Pointer.is_seen_on_another(self, target: Target) -> Bool {

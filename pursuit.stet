@@ -183,3 +183,15 @@ fn Course.absorb(edit self, point: Point, tracked: Span, settings: Settings) {
     @lag = @lag.toward(no_lag, weight_of(tracked, settings.smoothing))
   }
 }
+
+// Whether no target near the gaze has moved.
+pub spec fn Pursuit.is_idle(self) -> Bool {
+  @course is none and not (@step is some(step) and step.lag != no_lag)
+}
+
+// The same, even if this layout brings back a target that has gone since the latest sample.
+pub spec fn Pursuit.is_idle_in(self, layout: [Target]) -> Bool {
+  @is_idle() and every target in layout {
+    if @step is some(step) and step.target.id == target.id { step.target.bounds == target.bounds }
+  }
+}
