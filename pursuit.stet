@@ -78,7 +78,9 @@ pub fn Pursuit.follow(
   point = try sample.point()
   previous = try replace(edit @last_seen, some(point))
   if @course is some(course) and course.is_left(point, settings) { @course = none }
-  if @step.take() is some(step) and step.has_moved_to(point, drift, settings) { @join(step, point) }
+  if @step.take() is some(step) and step.has_moved() and step.leads_to(point, settings) {
+    @join(step, point)
+  }
 
   edit course = try @course
   if not course.is_followed {
@@ -88,6 +90,8 @@ pub fn Pursuit.follow(
   }
 
   course.judge(point, settings)
+
+  // An exact tracker shows at once that the gaze has stopped, before the guesses can.
   has_followed =
     course.is_followed and point != previous and course.has_moved_to(point, drift, settings)
   stride = if has_followed { some(course.take_stride()) } else { none }
@@ -104,7 +108,7 @@ pub fn Pursuit.spend(edit self) {
 // latest sample. That sample can't say where the user is looking now.
 pub fn Pursuit.is_behind_another(self, id: Str) -> Bool {
   @step is some(step)
-    and step.lag != no_lag
+    and step.has_moved()
     and @course?.target.id == step.target.id
     and step.target.id != id
 }
@@ -144,12 +148,14 @@ fn is_abrupt(side: F64, new_side: F64) -> Bool {
   max(side, new_side) > min(side, new_side) * largest_zoom
 }
 
+fn Course.has_moved(self) -> Bool { @lag != no_lag }
+
 fn Course.leads_to(self, point: Point, settings: Settings) -> Bool {
   @if_following.distance_to(point) <= settings.look_radius
 }
 
 fn Course.has_moved_to(self, point: Point, drift: Drift, settings: Settings) -> Bool {
-  @lag != no_lag
+  @has_moved()
     and @leads_to(point, settings)
     and @target.bounds.distance_to(drift.correct(point)) < @margin
 }
@@ -165,9 +171,12 @@ fn Course.is_left(self, point: Point, settings: Settings) -> Bool {
     and (@is_followed or @if_still.distance_to(point) > settings.look_radius + settings.wander)
 }
 
-// To start following, a sample has to favor that by more than the tracker's jitter.
+// To start following, a sample has to favor that by more than the tracker's jitter. It takes more
+// still if the lag is large, since a mistake would then throw a still gaze off its spot.
 fn Course.judge(edit self, point: Point, settings: Settings) {
-  doubt = if @is_followed or @is_matched_by(point) { 0.0 } else { settings.look_radius / 3.0 }
+  jitter = settings.look_radius / 3.0
+  is_plain = @is_followed or @is_matched_by(point)
+  doubt = if is_plain { 0.0 } else { jitter + no_lag.distance_to(@lag) / 2.0 }
   @is_followed = @if_following.distance_to(point) + doubt <= @if_still.distance_to(point)
 }
 

@@ -214,17 +214,24 @@ test "a row that was clicked, and then read along, can be followed at its edge" 
 }
 
 test "the layout may come less often than the samples, and be early or late" {
-  (ticks, lead) = (each(2, 5, 10), each(0, 1))
+  (ticks, lead, speed) = (each(2, 5, 10), each(0, 1), each(0.25, 1.5, 3.0))
   var scene = Scene()
-  scene.stare(each(10ms, 1s))
+  has_fired = each(false, true)
+  scene.stare(if has_fired { 1s } else { 10ms })
   for tick in 0..200 {
-    if tick % ticks == ticks / 2 - lead { scene.move(down(1.5 * F64(ticks))) }
-    scene.turn(down(1.5))
+    if tick % ticks == ticks / 2 - lead { scene.move(down(speed * F64(ticks))) }
+    scene.turn(down(speed))
     scene.stare(10ms)
   }
 
   scene.stare(2s)
-  expect scene.actions() == [:click("b")]
+
+  // If each late layout moves a whole row, the eyes sweep all of B, which isn't a clear look.
+  if speed * F64(ticks) == 30.0 and lead == 0 and not has_fired {
+    expect scene.actions() is [:magnify(request)] and request.between.has("b")
+  } else {
+    expect scene.actions() == [:click("b")]
+  }
 }
 
 test "eyes that catch up with each notch of a wheel are still one look" {
