@@ -24,6 +24,8 @@
 13. An app that never reports the switch is unaffected by it.
 14. A glance too short to settle never outlasts a loss of tracking longer than the longest gap.
 15. However large the wake target is, I can wake again with my eyes alone.
+16. With an exact tracker, a moving target that I follow is activated once at most, and its
+    neighbors never.
 
 ## Other rules that a user would notice
 - A ring starts once a look has settled, so a click by dwell takes `settle` plus `dwell`.
@@ -77,6 +79,16 @@
   `largest_guide`, it teaches nothing. Nor does a target that a later live one overlaps by more than
   `separation` both ways, though `confirm` still returns true.
 
+### Moving targets
+- Following a target is one look, and the cursor goes along with it. It fires when it would if it
+  stood still, without waiting for it to stop, and a press goes on repeating.
+- Following the target that fired, or any target from the spot that acted, keeps the look spent. The
+  place where it last followed is then a second spot, which is left just as the first is.
+- The first spot and the hold stay where they were on the screen.
+- A target whose width or height changes by a factor of more than 1.25 in one layout hasn't moved,
+  but has been laid out afresh.
+- If a target that hasn't fired is followed under another, the look is at the one that shows.
+
 ### Repeaters
 - A repeater is live while pointing and in a drag, which goes on. Its press is the look's one
   activation, and the choice that can be confirmed. A repeat is no new choice.
@@ -118,5 +130,7 @@
 - So it doesn't fire in a look that has acted, or on a held target (rules 1 and 8).
 - A hit that would fire a target does nothing if the latest sample itself, with the offset, lies on
   a different live target. Edges count, and where targets overlap, it lies on the top one.
+- If the gaze has been on a moving target that has moved again since the latest sample, a hit fires
+  no other target.
 - A hit that does nothing returns no actions and changes nothing. It isn't saved for later, and
   doesn't bring a release that's waiting.
