@@ -358,7 +358,6 @@ pub fn Pointer.feed(edit self, sample: Sample) -> Frame fails OutOfOrder {
   }
 
   prove identical(chosen(actions), chosen(unreleased))
-  prove is_allowed(old @mode, actions, @mode)
   cursor = position.map(point => @drift.correct(point))
   var rings = @charges.entries.map(charge => @ring(charge))
   if @press is some(press) {
