@@ -1,11 +1,5 @@
 # Notes
 
-## Open questions about the spec
-- **What if a wake target fills the screen, and has the id or bounds of a rest target that fired?**
-  It needs a look off it altogether, so the eyes can only wake it if the tracker sees beyond the
-  screen. The ticket asks for rule 15, but also that all stays as it was after a rest target, and I
-  took that as its exception. README.md tells apps to leave room beside a toggle.
-
 ## Rules that must always hold
 1. However long I keep looking at something, it's activated only once. So one continuous look
    presses only once, and nothing but a pressed repeater ever repeats.
@@ -23,7 +17,8 @@
 12. The switch only fires a target that I'm seen looking at steadily.
 13. An app that never reports the switch is unaffected by it.
 14. A glance too short to settle never outlasts a loss of tracking longer than the longest gap.
-15. However large the wake target is, I can wake again with my eyes alone.
+15. However large the wake target is, I can wake again with my eyes alone. The one exception is that
+    after a rest target fires, a wake target with its id or bounds needs a look off it altogether.
 16. With an exact tracker, a moving target that I follow is activated once at most, and its
     neighbors never.
 
@@ -81,7 +76,8 @@
 
 ### Moving targets
 - Following a target is one look, and the cursor goes along with it. It fires when it would if it
-  stood still, without waiting for it to stop, and a press goes on repeating.
+  stood still, without waiting for it to stop, and a press goes on repeating. In a drag it can fire
+  later, since any dwell there starts again when the cursor moves more than `look_radius`.
 - Following the target that fired, or any target from the spot that acted, keeps the look spent. The
   place where it last followed is then a second spot, which is left just as the first is.
 - The first spot and the hold stay where they were on the screen.
