@@ -213,6 +213,16 @@ test "a target that vanishes for a moment isn't clicked again" {
   expect user.look(80, 80, 3s) == []
 }
 
+test "a live tip that comes and goes under a stare counts as a look away" {
+  send = Target { id: "send", bounds: Rect(0.0, 0.0, 300.0, 60.0) }
+  var user = User([send])
+  expect user.timed(50, 30, 1s) + user.timed(150, 30, 1s) == [(710ms, :click("send"))]
+  user.pointer.set_targets([send, key("tip", 120, 60)])
+  expect user.look(150, 30, 600ms) == []
+  user.pointer.set_targets([send])
+  expect user.timed(150, 30, 2s) == [(3200ms, :click("send"))]
+}
+
 test "following a moving target clicks it once" {
   var user = User([]), actions = List<Action>()
   for x in 0..500 {
@@ -771,6 +781,18 @@ test "a drag ignores buttons and other items, and outlasts a loss of tracking" {
   expect user.look(400, 300, 1s) == card_dropped_at(400.0, 300.0)
 }
 
+test "in a drag, a button doesn't shield the zone under it" {
+  var user = User([
+    Target { ..key("pin", 0, 60), role: :draggable },
+    Target { ..key("trash", 300, 300), role: :drop_zone },
+    tile("help", 400, 100),
+  ])
+
+  expect user.timed(30, 30, 1s) == [(710ms, :pick_up("pin"))]
+  drop = Drop { item: "pin", zone: "trash", at: Point(450.0, 150.0) }
+  expect user.timed(450, 150, 1s) == [(1710ms, :drop(drop))]
+}
+
 test "lone samples end neither a drag, nor rest mode, nor a hold" {
   var user = carrying_the_card()
   if each(true, false) { _ = user.pointer.rest() }
@@ -905,6 +927,12 @@ test teaches_under {
   11, :button, true    => false
   50, :button, false   => true
   50, :drop_zone, true => true
+}
+
+test "a target that's partly off the screen teaches the offset from its whole bounds" {
+  var user = User([Target { id: "row", bounds: Rect(0.0, -100.0, 300.0, 140.0) }])
+  expect user.timed(150, 20, 1s) == [(710ms, :click("row"))]
+  expect user.pointer.confirm("row") and user.pointer.offset() == Point(0.0, -12.5)
 }
 
 type Strip = Int where 30 <= it <= 200

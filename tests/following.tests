@@ -1,5 +1,5 @@
 // Follows moving targets through a tracker that has no jitter.
-import dwell { Action, Point, Rect, Role, Target }
+import dwell { Action, Drop, Point, Rect, Role, Settings, Target }
 import ../user { Timeline, User, tile }
 
 fn rows(height: Int = 30) -> List<Target> {
@@ -311,4 +311,59 @@ test "a target that's magnified under the gaze hasn't moved, so a look at it is 
   [:magnify(request)] = user.look(100, 50, 1s) else panic("it should ask")
   user.pointer.set_targets(request.layout(user.pointer.targets, Rect(0.0, 0.0, 480.0, 480.0)))
   expect user.timed(260, 240, 1s) == [(1710ms, :click("b"))]
+}
+
+// When Play is clicked, if it leaps 400 ms into the look and goes from 100 pixels to this width.
+fn click_after_growing_to(width: F64) -> Duration {
+  var user = User([tile("play", 0, 0)])
+  expect user.look(50, 50, 400ms) == []
+  bounds = Rect(300.0, 0.0, width, 100.0)
+  user.pointer.set_targets([Target { id: "play", bounds }])
+  [(at, :click("play"))] = user.timed_hold(bounds.center(), 1s) else panic("it should click once")
+  at
+}
+
+test click_after_growing_to {
+  125.0 => 710ms
+  126.0 => 820ms
+}
+
+test "a row is followed by the corrected gaze, and confirming it leaves a right offset alone" {
+  var user = User([tile("guide", 600, 0)], Settings { learning_rate: 1.0 })
+  expect user.timed(650, 80, 1s) == [(710ms, :click("guide"))]
+  expect user.pointer.confirm("guide") and user.pointer.offset() == Point(0.0, -30.0)
+
+  var scene = Scene {
+    user,
+    moving: [Target { id: "row", bounds: Rect(0.0, 30.0, 300.0, 30.0) }],
+    under: [Target { id: "page", bounds: Rect(0.0, 0.0, 500.0, 600.0) }],
+    eyes: Point(150.0, 75.0),
+  }
+
+  scene.follow(down(1.5), 2s)
+  expect scene.user.frame?.cursor == Point(150.0, 345.0)
+  scene.stare(2s)
+  expect scene.timeline == [(1710ms, :click("row"))]
+  expect scene.user.pointer.confirm("row") and scene.user.pointer.offset() == Point(0.0, -30.0)
+}
+
+// Picks up Pin, and follows a tray for 2 s. Returns the time and the place of the drop.
+fn drop_on_a_moving_tray(speed: F64) -> (Duration, Point) {
+  pin = Target { id: "pin", bounds: Rect(0.0, 0.0, 60.0, 60.0), role: :draggable }
+  tray = Target { ..tile("tray", 300, 0), role: :drop_zone }
+  var user = User([pin, tray])
+  expect user.timed(30, 30, 1s) == [(710ms, :pick_up("pin"))]
+
+  var scene = Scene { user, moving: [tray], under: [pin], eyes: tray.bounds.center() }
+  scene.follow(down(speed), 2s)
+  scene.stare(1s)
+  [(at, :drop(drop))] = scene.timeline else panic("it should drop once")
+  expect drop.item == "pin" and drop.zone == "tray"
+  (at, drop.at)
+}
+
+// In a drag, a dwell starts again when the cursor moves 40 pixels, so a fast tray has to stop.
+test drop_on_a_moving_tray {
+  0.5 => (1710ms, Point(350.0, 85.5))
+  1.0 => (3350ms, Point(350.0, 250.0))
 }

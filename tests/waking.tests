@@ -53,6 +53,13 @@ test "reading along a wide toggle doesn't undo it, even if it keeps its id" {
   expect user.look(300, 50, 3s) + user.look(50, 50, 3s) + user.pointer.hit_switch() == []
 }
 
+test "a toggle that fills the screen only wakes after a look beyond the screen" {
+  var user = User([Target { ..screen, id: "rest", role: :rest }, screen])
+  expect user.timed(900, 500, 1s) == [(710ms, :rest)]
+  expect user.look(300, 800, 3s) + user.pointer.hit_switch() == []
+  expect user.timed(2100, 500, 200ms) + user.timed(900, 500, 2s) == [(5810ms, :wake)]
+}
+
 type Side = Int where 1 <= it <= 3000
 type Place = Int where 0 <= it <= 1000
 
