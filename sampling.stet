@@ -1,0 +1,158 @@
+// The steps that `feed` takes a sample through, in their order.
+part of dwell
+
+// Following a moving target is one look, so the look goes along with it, and stays spent if it was.
+fn Pointer.pursue(edit self, sample: Sample) {
+  // It only moves the look and its trail. So it ends no hold, and frees no target that has fired.
+  claim identical(self, Pointer { ..old self, gaze: @gaze, pursuit: @pursuit, latch: @latch })
+  claim identical(@latch, Latch { ..old @latch, trail: @latch.trail })
+
+  // Among still targets, it does nothing.
+  claim if (old @pursuit).is_idle() {
+    @pursuit.is_idle() and identical(@gaze, old @gaze) and identical(@latch, old @latch)
+  }
+
+  point = sample.point() else return
+  stride = @pursuit.follow(sample, @gaze, @latch, @drift, @settings) else return
+  @gaze.carry(stride.lag)
+  if stride.is_spent or @latch.has_spent(stride.target) {
+    @latch.trail = Anchor { point: @gaze.steadied(point, @settings) }
+  }
+}
+
+// Charges what a steady look is on, and acts once a charge is full or a repeat is due.
+fn Pointer.watch(
+  edit self,
+  position: Point,
+  interval: gaze.Interval,
+  now: Duration,
+) -> List<Action> {
+  claim is_allowed(old @mode, result, @mode)
+  claim is_paired(old @press, result, @press)
+  claim if chosen(result).size > 0 and @press is some(press) {
+    press.is_new(now) and any target in @targets { identical(target, press.target) }
+  }
+
+  claim if old @press is some(press) and chosen(result).size == 0 {
+    @press is some(after)
+      and if interval.steady > 0s and press.is_alone_in((old self).watched_from(position)) {
+        @latch.is_closed and after.has_gained(press, interval.steady, now, @settings)
+      } else {
+        identical(after, Press { ..press, is_over: press.is_over or @latch.spent is none })
+      }
+  }
+
+  claim if old @press is some(press) and chosen(result).size > 0 {
+    not press.is_alone_in((old self).watched_from(position))
+  }
+
+  claim if result is [:repeat(_, _), ..] { result.size == 1 and @has_latched(position, result) }
+  claim if result is [:release(_), ..] { result.size > 1 }
+  claim @charges.grew_by_at_most(old @charges, interval.steady)
+  claim if chosen(result).size > 0 {
+    interval.steady > 0s
+      and (old self).is_earned(chosen(result), interval.steady)
+      and is_answer_to((old self).watched_from(position), chosen(result))
+      and @charges.entries.size == 0
+  }
+
+  claim (old self).respects_latch(
+    position,
+    (old @drift).correct(position),
+    interval.steady,
+    result,
+    @latch,
+  )
+  claim if @latch.is_closed { @charges.is_drained(old @charges, [], interval.tracked) }
+  claim @charges.is_drained(old @charges, (old self).watched_from(position), interval.tracked)
+  claim if interval.steady > 0s
+      and chosen(result).size == 0
+      and not (old @latch.is_closed or @latch.is_closed) {
+    @is_still_filling(old self, @drift.correct(position), interval.steady)
+  }
+
+  claim if @mode is :dragging(_) and old @charges.entries.size == 0 and @charges.entries.size > 0 {
+    identical(@drop_spot, some(@drift.correct(position)))
+  }
+
+  claim if interval.tracked == 0s and interval.steady == 0s {
+    @charges.entries.size <= old @charges.entries.size
+      and (@charges.keeps(old @charges) or @mode is :dragging(_))
+  }
+
+  claim if chosen(result) is [:magnify(request)] {
+    request.is_about(@watched_from(position), @drift.correct(position), @settings)
+  }
+
+  claim if chosen(result).size > 0 and chosen(result) is not [:magnify(_)] {
+    @latch.spent is some(spent) and @drift.awaits(spent.target, position)
+  } else {
+    identical(@drift, old @drift)
+  }
+
+  claim if chosen(result).size > 0 {
+    not old @latch.is_closed and @has_latched(position, chosen(result))
+  }
+
+  cursor = @drift.correct(position)
+  watched = aim.candidates(@targets, @mode, cursor, @settings)
+  was_closed = @latch.is_closed
+  @latch.follow_look(position, cursor, watched, interval.steady, @settings)
+  @charges.drain(if @latch.is_closed { [] } else { watched[..] }, interval.tracked)
+
+  if edit @press is some(press) {
+    // The latch forgets the target that fired once the user has looked away from it.
+    if @latch.spent is none { press.is_over = true }
+    if interval.steady > 0s and press.is_watched(watched) {
+      if not press.gather(interval.steady, now, @settings) { return [] }
+      @latch = Latch.closed_at(position, cursor, press.target)
+      return [:repeat(press.target.id, press.repeats)]
+    }
+  }
+
+  if was_closed or @latch.is_closed { return [] }
+
+  if @mode is :dragging(_) { @restart_drop_if_moved(cursor) }
+  if interval.steady == 0s or not @charge(watched, interval.steady) { return [] }
+  @act(watched, position, now)
+}
+
+// A drop chooses a place as well as a zone, so its dwell has to be spent in one spot.
+fn Pointer.restart_drop_if_moved(edit self, cursor: Point) {
+  is_under_way = @charges.entries.size > 0
+  if is_under_way
+      and @drop_spot is some(spot)
+      and spot.distance_to(cursor) <= @settings.look_radius {
+    return
+  }
+
+  @drop_spot = cursor
+  @charges = Charges()
+}
+
+// Returns true if that fills any of their charges.
+fn Pointer.charge(edit self, watched: [Target], time: Span) -> Bool {
+  purpose: Purpose = if watched.size == 1 { :activate } else { :magnify }
+  @charges.add(watched, purpose, time)
+  watched.any(
+    target => @charges.has_reached(target.id, purpose, needed(target, purpose, @settings))
+  )
+}
+
+fn needed(target: Target, purpose: Purpose, settings: Settings) -> Dwell {
+  if purpose is :magnify { settings.dwell } else { target.dwell_time(settings) }
+}
+
+fn Pointer.ring(self, charge: Charge) -> Ring {
+  target = @targets.first_where(target => target.id == charge.id)
+    else panic("only a target in the layout has a charge")
+
+  ring_on(target, charge.purpose, charge.attention, needed(target, charge.purpose, @settings))
+}
+
+fn ring_on(target: Target, purpose: Purpose, gathered: Span, full: Dwell) -> Ring {
+  // A new layout can shorten what a target needs to less than it has gathered. Its ring is then
+  // full.
+  progress = min(gathered, full).float_seconds() / full.float_seconds()
+  Ring { target: target.id, purpose, center: target.bounds.center(), progress }
+}
