@@ -10,7 +10,7 @@ fn Pointer.act(edit self, watched: [Target], position: Point, now: Duration) -> 
   @pursuit.spend()
   @charges = Charges()
   if watched is [target] {
-    @latch = Latch.closed_at(position, cursor, target)
+    @latch = Latch.spent_at(position, cursor, target)
     @drift.note_choice(target, position, aim.is_partly_covered(target, @targets, @mode, @settings))
     activated = @activate(target, cursor, now)
     prove identical(chosen(released + activated), activated)
@@ -18,12 +18,12 @@ fn Pointer.act(edit self, watched: [Target], position: Point, now: Duration) -> 
     return released + activated
   }
 
-  @latch = Latch.closed_at(position, cursor, none)
+  @latch = Latch.spent_at(position, cursor, none)
   released + [:magnify(magnifier.request(watched, cursor, @settings))]
 }
 
 fn Pointer.activate(edit self, target: Target, cursor: Point, now: Duration) -> List<Action> {
-  proved require @press is none and target.is_live(@mode) and @latch.spent?.target.id == target.id
+  proved require @press is none and target.is_live(@mode) and @latch.fired?.target.id == target.id
   claim is_for(result, target) and is_allowed(old @mode, result, @mode)
   claim starts_press(result, @press) and @charges.entries.size <= old @charges.entries.size
   claim if @press is some(press) { press.is_new(now) and identical(press.target, target) }

@@ -24,7 +24,7 @@ pub fn Charges.add(edit self, watched: [Target], purpose: Purpose, time: Span) {
   }
 
   claim every target in watched {
-    @holds(target.id, purpose, time) and @has_gained(old self, target.id, purpose, time)
+    @has_at_least(target.id, purpose, time) and @has_gained(old self, target.id, purpose, time)
   }
 
   for edit charge in @entries {
@@ -98,7 +98,7 @@ pub spec fn Charges.grew_by_at_most(self, before: Charges, time: Duration) -> Bo
   }
 }
 
-pub spec fn Charges.holds(self, id: Str, purpose: Purpose, level: Duration) -> Bool {
+pub spec fn Charges.has_at_least(self, id: Str, purpose: Purpose, level: Duration) -> Bool {
   any charge in @entries {
     charge.id == id and charge.purpose == purpose and level <= charge.attention
   }
@@ -114,7 +114,7 @@ pub spec fn Charges.has_gained(
 ) -> Bool {
   every earlier in before.entries {
     if earlier.id == id and earlier.purpose == purpose {
-      @holds(id, purpose, earlier.attention + time)
+      @has_at_least(id, purpose, earlier.attention + time)
     }
   }
 }

@@ -118,7 +118,7 @@ pub type Pointer {
   claim if @press is some(press) {
     press.is_within_limit()
       and @mode is not :resting
-      and (press.is_over or @latch.spent?.target.id == press.target.id)
+      and (press.is_over or @latch.fired?.target.id == press.target.id)
   }
   claim every pub method except [feed, restart_tracking] { identical(@gaze, old @gaze) }
   claim if @gaze.motion is :steady {
@@ -142,10 +142,10 @@ pub fn Pointer.set_targets(edit self, take targets: List<Target>) fails LayoutEr
   }
 
   // The target that fired is remembered as it now is, or as it last was if it's gone.
-  claim if succeeds and old @latch.spent is some(before) {
-    @latch.spent is some(spent)
-      and ((any target in @targets { identical(target, spent.target) })
-        or (identical(spent, before) and @targets.all(target => target.id != before.target.id)))
+  claim if succeeds and old @latch.fired is some(before) {
+    @latch.fired is some(fired)
+      and ((any target in @targets { identical(target, fired.target) })
+        or (identical(fired, before) and @targets.all(target => target.id != before.target.id)))
   }
 
   // There's nothing to follow unless a target has moved.
@@ -156,16 +156,16 @@ pub fn Pointer.set_targets(edit self, take targets: List<Target>) fails LayoutEr
   // A press only changes by taking its target's new values, or by coming to its end.
   claim if succeeds {
     match (old @press, @press) {
-      (some(before), some(press)) => press.follows_layout(before, @targets)
+      (some(before), some(press)) => press.is_updated_from(before, @targets)
       (before, press) => before is none and press is none
     }
   }
 
   check_layout(targets)
   @charges.retain(id => role_of(id, targets) == role_of(id, @targets))
-  @latch.follow_layout(targets)
-  @pursuit.follow_layout(@targets, targets, @mode, @drift, @settings)
-  if edit @press is some(press) { press.follow_layout(targets) }
+  @latch.note_layout(targets)
+  @pursuit.note_layout(@targets, targets, @mode, @drift, @settings)
+  if edit @press is some(press) { press.note_layout(targets) }
   @targets = targets
 }
 
@@ -196,7 +196,7 @@ pub fn Pointer.feed(edit self, sample: Sample) -> Frame fails OutOfOrder {
   claim if succeeds
       and carried.gaze.is_continued_by(sample, @settings)
       and chosen(result.actions).size == 0
-      and not (old @latch.is_closed or result.is_spent) {
+      and not (old @latch.is_spent or result.is_spent) {
     result.cursor is some(cursor) and @is_still_filling(old self, cursor, seen)
   }
 
@@ -255,17 +255,17 @@ pub fn Pointer.feed(edit self, sample: Sample) -> Frame fails OutOfOrder {
   claim if succeeds
       and chosen(result.actions).size > 0
       and chosen(result.actions) is not [:magnify(_)] {
-    @latch.spent is some(spent)
+    @latch.fired is some(fired)
       and @gaze.position() is some(position)
-      and @drift.awaits(spent.target, position)
+      and @drift.awaits(fired.target, position)
   } else {
     identical(@drift, old @drift)
   }
 
   // Acting closes the latch, nothing acts while it's closed, and only a steady look changes it.
-  claim if succeeds { result.is_spent == @latch.is_closed }
+  claim if succeeds { result.is_spent == @latch.is_spent }
   claim if succeeds and chosen(result.actions).size > 0 {
-    not old @latch.is_closed
+    not old @latch.is_spent
       and @gaze.position() is some(position)
       and @has_latched(position, chosen(result.actions))
   }
@@ -317,7 +317,7 @@ pub fn Pointer.feed(edit self, sample: Sample) -> Frame fails OutOfOrder {
   }
 
   @pursue(sample)
-  interval = @gaze.follow(sample, @settings)
+  interval = @gaze.note_sample(sample, @settings)
   if interval.is_stale { @charges = Charges() }
   position = @gaze.position()
 
@@ -341,7 +341,7 @@ pub fn Pointer.feed(edit self, sample: Sample) -> Frame fails OutOfOrder {
     rings.push(ring_on(press.target, :repeat, press.gathered, press.needed(@settings)))
   }
 
-  Frame { cursor, motion: @gaze.motion, is_spent: @latch.is_closed, rings, actions }
+  Frame { cursor, motion: @gaze.motion, is_spent: @latch.is_spent, rings, actions }
 }
 
 // Call this when the user hits a switch. It does at once what a full dwell of the look at the
@@ -367,8 +367,8 @@ pub fn Pointer.hit_switch(edit self) -> List<Action> {
     @gaze.position() is some(position) and any target in @targets {
       is_for(chosen(result), target)
         and not (old @latch).holds(target, position, @settings)
-        and ((old @latch).spent?.target.id != target.id
-          or (target.role is :wake and (old @latch).spent?.started_rest == false))
+        and ((old @latch).fired?.target.id != target.id
+          or (target.role is :wake and (old @latch).fired?.started_rest == false))
         and not (old self).is_seen_on_another(target)
     }
   }

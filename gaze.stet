@@ -49,7 +49,7 @@ pub fn Gaze.steadied(self, point: Point, settings: Settings) -> Point {
 }
 
 // The caller has checked that the sample is no earlier than the previous one.
-pub fn Gaze.follow(edit self, sample: Sample, settings: Settings) -> Interval {
+pub fn Gaze.note_sample(edit self, sample: Sample, settings: Settings) -> Interval {
   claim result.tracked == seen_between(old @previous, sample, settings)
   claim result.steady <= result.tracked
   claim if result.steady > 0s { @motion is :steady }
@@ -171,7 +171,7 @@ fn Gaze.weaken_landing(edit self, tracked: Span) {
 }
 
 // Adds the point if it's close enough. The center starts as a plain mean, and later favors recent
-// samples so that it can follow a slowly turning head.
+// samples so that it keeps up with a slowly turning head.
 fn Cluster.absorb(edit self, point: Point, tracked: Span, settings: Settings) -> Bool {
   if @center.distance_to(point) > settings.look_radius { return false }
   @samples += 1.0

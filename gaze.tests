@@ -8,7 +8,7 @@ fn Gaze.hold(edit self, position: Point?, duration: Duration) -> Duration {
   var steady = 0s
   for _ in 0..duration / 10ms {
     at = (@previous?.at else 0s) + 10ms
-    steady += @follow(Sample { at, position }, Settings {}).steady
+    steady += @note_sample(Sample { at, position }, Settings {}).steady
   }
 
   steady
@@ -63,13 +63,16 @@ test "a look ends if the gaze is mostly outside it, though it keeps coming back"
 
 test "the time in a jump isn't steady, even if a look settles at once" {
   var gaze = settled()
-  interval = gaze.follow(Sample { at: 310ms, position: there }, Settings { settle: 0s })
+  interval = gaze.note_sample(Sample { at: 310ms, position: there }, Settings { settle: 0s })
   expect gaze.motion == :steady and gaze.position() == there and interval.steady == 0s
 }
 
 fn smoothed_step(smoothing: Span, gap: Duration) -> Point? {
   var gaze = settled()
-  _ = gaze.follow(Sample { at: 300ms + gap, position: Point(132.0, 100.0) }, Settings { smoothing })
+  _ = gaze.note_sample(
+    Sample { at: 300ms + gap, position: Point(132.0, 100.0) },
+    Settings { smoothing },
+  )
   gaze.position()
 }
 
@@ -104,7 +107,7 @@ test "a longer loss ends the look" {
 
 fn after_silence(gap: Duration) -> (Duration, Bool) {
   var gaze = settled()
-  interval = gaze.follow(Sample { at: 300ms + gap, position: here }, Settings {})
+  interval = gaze.note_sample(Sample { at: 300ms + gap, position: here }, Settings {})
   (interval.steady, interval.is_interrupted)
 }
 
@@ -137,11 +140,11 @@ test "a look never outlasts a blink while lone samples show the user elsewhere" 
     away += gap * 1ms
     if is_reported {
       lost = Sample { at: 299ms + away, position: none }
-      if gaze.follow(lost, Settings {}).is_interrupted { has_ended = true }
+      if gaze.note_sample(lost, Settings {}).is_interrupted { has_ended = true }
     }
 
     seen = Sample { at: 300ms + away, position: there }
-    if gaze.follow(seen, Settings {}).is_interrupted { has_ended = true }
+    if gaze.note_sample(seen, Settings {}).is_interrupted { has_ended = true }
     expect has_ended == (away > 500ms)
     expect gaze.position() == if has_ended { there } else { here }
   }

@@ -13,7 +13,7 @@ import ./tuning { Settings, Span }
 pub data Anchor { point: Point, time_away: Span = 0s }
 
 // The target that fired.
-pub data Spent {
+pub data Fired {
   target: Target,
   anchor: Anchor,      // The last place where the gaze was on it.
   started_rest: Bool,  // Its role can't say, since a toggle may keep its id as it turns to wake.
@@ -28,24 +28,24 @@ pub data Hold { cursor: Point, gaze: Point }
 pub data Latch {
   spot: Anchor? = none,
   trail: Anchor? = none,  // A second spot, which goes along as a spent look follows a target.
-  spent: Spent? = none,
+  fired: Fired? = none,
   hold: Hold? = none,
-  is_closed: Bool = false,
+  is_spent: Bool = false,
 }
 
 // A look that asked for magnification has no target.
-pub fn Latch.closed_at(gaze: Point, cursor: Point, target: Target?) -> Latch {
+pub fn Latch.spent_at(gaze: Point, cursor: Point, target: Target?) -> Latch {
   anchor = Anchor { point: gaze }
   Latch {
     spot: anchor,
-    spent: target.map(fired => Spent { target: fired, anchor, started_rest: fired.role is :rest }),
+    fired: target.map(fired => Fired { target: fired, anchor, started_rest: fired.role is :rest }),
     hold: Hold { cursor, gaze },
-    is_closed: true,
+    is_spent: true,
   }
 }
 
 // Takes note of this much more of a steady look, and of its candidates.
-pub fn Latch.follow_look(
+pub fn Latch.note_look(
   edit self,
   gaze: Point,
   cursor: Point,
@@ -55,27 +55,25 @@ pub fn Latch.follow_look(
 ) {
   if @hold is some(hold) and is_far(hold.gaze, gaze, settings) { @hold = none }
 
-  @is_closed = @has_spot_at(gaze, settings)
-  follow_spot(edit @spot, gaze, time, settings)
-  follow_spot(edit @trail, gaze, time, settings)
+  @is_spent = @has_spot_at(gaze, settings)
+  update_spot(edit @spot, gaze, time, settings)
+  update_spot(edit @trail, gaze, time, settings)
 
-  if edit @spent is some(spent) {
-    if @is_closed or is_on(spent.target, cursor, watched, settings) {
-      spent.anchor = Anchor { point: gaze }
+  if edit @fired is some(fired) {
+    if @is_spent or is_on(fired.target, cursor, watched, settings) {
+      fired.anchor = Anchor { point: gaze }
 
       // A new look between this target and another may ask for magnification. Otherwise a target
       // that fills the screen would lock the user out of the small ones on it.
-      is_exempt = watched.size > 1 or (watched is [only] and spent.spares(only))
-      if not is_exempt or @hold is not none { @is_closed = true }
-    } else if spent.anchor.leave(gaze, time, settings) {
-      @spent = none
+      is_exempt = watched.size > 1 or (watched is [only] and fired.spares(only))
+      if not is_exempt or @hold is not none { @is_spent = true }
+    } else if fired.anchor.leave(gaze, time, settings) {
+      @fired = none
     }
   }
 
   // This comes last, since a look at a held target still counts as leaving the one that fired.
-  if @hold is some(hold) and watched is [only] and only.bounds.has(hold.cursor) {
-    @is_closed = true
-  }
+  if @hold is some(hold) and watched is [only] and only.bounds.has(hold.cursor) { @is_spent = true }
 }
 
 pub fn Latch.has_spot_at(self, gaze: Point, settings: Settings) -> Bool {
@@ -85,10 +83,10 @@ pub fn Latch.has_spot_at(self, gaze: Point, settings: Settings) -> Bool {
 
 // Whether this is the target that fired, and needs a look away from it altogether.
 pub fn Latch.has_spent(self, target: Target) -> Bool {
-  @spent is some(spent) and spent.target.id == target.id and not spent.spares(target)
+  @fired is some(fired) and fired.target.id == target.id and not fired.spares(target)
 }
 
-fn follow_spot(edit spot: Anchor?, gaze: Point, time: Span, settings: Settings) {
+fn update_spot(edit spot: Anchor?, gaze: Point, time: Span, settings: Settings) {
   edit anchor = spot else return
   if anchor.is_near(gaze, settings) {
     anchor.time_away = 0s
@@ -103,7 +101,7 @@ fn Anchor.is_near(self, gaze: Point, settings: Settings) -> Bool {
 
 // A wake target may be too large to look away from, so a new look within it will do. But reading
 // along a wide rest toggle mustn't undo it.
-fn Spent.spares(self, target: Target) -> Bool { target.role is :wake and not @started_rest }
+fn Fired.spares(self, target: Target) -> Bool { target.role is :wake and not @started_rest }
 
 // Whether a steady look here, with these candidates, is spent. Between samples, `is_closed` can't
 // say, since the layout, the mode or the offset may have changed.
@@ -115,8 +113,8 @@ pub fn Latch.would_close(
   settings: Settings,
 ) -> Bool {
   var trial = copy self
-  trial.follow_look(gaze, cursor, watched, 0s, settings)
-  trial.is_closed
+  trial.note_look(gaze, cursor, watched, 0s, settings)
+  trial.is_spent
 }
 
 // Returns true once the gaze is too far away, or has been away too long, to be just wandering.
@@ -137,10 +135,10 @@ fn is_on(target: Target, cursor: Point, watched: [Target], settings: Settings) -
 }
 
 // Keeps up with a target that moves. One that's gone is remembered where it last was.
-pub fn Latch.follow_layout(edit self, layout: [Target]) {
-  edit spent = @spent else return
-  if layout.first_where(target => target.id == spent.target.id) is some(moved) {
-    spent.target = moved
+pub fn Latch.note_layout(edit self, layout: [Target]) {
+  edit fired = @fired else return
+  if layout.first_where(target => target.id == fired.target.id) is some(moved) {
+    fired.target = moved
   }
 }
 
@@ -151,16 +149,16 @@ pub fn Latch.follow_layout(edit self, layout: [Target]) {
 // with other candidates too isn't, and nor is one at the wake target, unless a rest target fired.
 pub spec fn Latch.covers(self, gaze: Point, watched: [Target], settings: Settings) -> Bool {
   @is_on_spot(gaze, settings)
-    or (@spent is some(spent)
-      and spent.is_among(watched)
+    or (@fired is some(fired)
+      and fired.is_among(watched)
       and (@has_stayed_near(gaze, settings)
-        or (watched.size == 1 and (watched[0].role is not :wake or spent.started_rest))))
+        or (watched.size == 1 and (watched[0].role is not :wake or fired.started_rest))))
     or (watched is [only] and @holds(only, gaze, settings))
 }
 
 // The same, but also for an empty place, which may be near the spent target.
 pub spec fn Latch.may_cover(self, gaze: Point, watched: [Target], settings: Settings) -> Bool {
-  @covers(gaze, watched, settings) or (@spent is not none and watched.size == 0)
+  @covers(gaze, watched, settings) or (@fired is not none and watched.size == 0)
 }
 
 // Whether the target lies under the last action, which a steady look here hasn't clearly left.
@@ -171,7 +169,7 @@ pub spec fn Latch.holds(self, target: Target, gaze: Point, settings: Settings) -
     and target.bounds.top <= hold.cursor.y <= target.bounds.bottom
 }
 
-spec fn Spent.is_among(self, watched: [Target]) -> Bool {
+spec fn Fired.is_among(self, watched: [Target]) -> Bool {
   any other in watched { other.id == @target.id or other.bounds == @target.bounds }
 }
 
@@ -193,20 +191,20 @@ pub spec fn Latch.remembers(
   time: Duration,
   settings: Settings,
 ) -> Bool {
-  keeps_target = match (before.spent, @spent) {
+  keeps_target = match (before.fired, @fired) {
     (none, after) => after is none
-    (some(spent), none) => spent.anchor.is_left(gaze, time, settings)
-      and not (before.is_on_spot(gaze, settings) or spent.is_among(watched))
-    (some(spent), some(after)) => {
+    (some(fired), none) => fired.anchor.is_left(gaze, time, settings)
+      and not (before.is_on_spot(gaze, settings) or fired.is_among(watched))
+    (some(fired), some(after)) => {
       is_back = before.is_on_spot(gaze, settings)
-        or spent.is_among(watched)
-        or (@is_closed and watched.size == 0)
-      identical(after.target, spent.target)
-        and after.started_rest == spent.started_rest
+        or fired.is_among(watched)
+        or (@is_spent and watched.size == 0)
+      identical(after.target, fired.target)
+        and after.started_rest == fired.started_rest
         and if is_back {
           identical(after.anchor, Anchor { point: gaze })
         } else {
-          after.anchor.lingers(spent.anchor, gaze, time, settings)
+          after.anchor.lingers(fired.anchor, gaze, time, settings)
         }
     }
   }
@@ -257,11 +255,11 @@ spec fn Anchor.lingers(
 
 // Whether it differs only in where its target is, and what that's like.
 pub spec fn Latch.is_same_look_as(self, other: Latch) -> Bool {
-  @is_closed == other.is_closed
+  @is_spent == other.is_spent
     and identical(@spot, other.spot)
     and identical(@trail, other.trail)
-    and identical(@spent?.anchor, other.spent?.anchor)
+    and identical(@fired?.anchor, other.fired?.anchor)
     and identical(@hold, other.hold)
-    and @spent?.target.id == other.spent?.target.id
-    and @spent?.started_rest == other.spent?.started_rest
+    and @fired?.target.id == other.fired?.target.id
+    and @fired?.started_rest == other.fired?.started_rest
 }

@@ -1,4 +1,4 @@
-// Follows a repeater from its press to its release.
+// Keeps track of a repeater from its press to its release.
 import ./targets { Target }
 import ./tuning { Dwell, Settings, Span }
 
@@ -40,7 +40,7 @@ pub fn Press.should_release(self, now: Duration, settings: Settings) -> Bool {
   @is_over or now - @last_gain > settings.longest_blink
 }
 
-pub fn Press.follow_layout(edit self, layout: [Target]) {
+pub fn Press.note_layout(edit self, layout: [Target]) {
   if layout.first_where(target => target.id == @target.id) is some(moved)
       and moved.role is :repeater {
     @target = moved
@@ -107,7 +107,7 @@ pub spec fn Press.has_gained(
 }
 
 // Whether it has kept its count and its time, and goes on just if this layout lets it repeat.
-pub spec fn Press.follows_layout(self, before: Press, layout: [Target]) -> Bool {
+pub spec fn Press.is_updated_from(self, before: Press, layout: [Target]) -> Bool {
   identical(self, Press { ..before, target: @target, is_over: @is_over })
     and @target.id == before.target.id
     and if @is_over {

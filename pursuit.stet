@@ -45,7 +45,7 @@ pub type Pursuit {
 
 pub fn Pursuit.new() -> Pursuit { Pursuit {} }
 
-pub fn Pursuit.follow_layout(
+pub fn Pursuit.note_layout(
   edit self,
   before: [Target],
   after: [Target],
@@ -62,12 +62,12 @@ pub fn Pursuit.follow_layout(
     @step = Course { target, margin, if_still: point, if_following: point }
   }
 
-  if edit @step is some(step) and not step.follow_layout(after, drift) { @step = none }
-  if edit @course is some(course) and not course.follow_layout(after, drift) { @course = none }
+  if edit @step is some(step) and not step.note_layout(after, drift) { @step = none }
+  if edit @course is some(course) and not course.note_layout(after, drift) { @course = none }
 }
 
 // Takes a sample before the gaze does. Returns none unless it has followed a target's movement.
-pub fn Pursuit.follow(
+pub fn Pursuit.note_sample(
   edit self,
   sample: Sample,
   gaze: Gaze,
@@ -127,7 +127,7 @@ fn Pursuit.join(edit self, take step: Course, point: Point) {
 }
 
 // Returns false if the target has been laid out afresh. One that's gone stays where it last was.
-fn Course.follow_layout(edit self, layout: [Target], drift: Drift) -> Bool {
+fn Course.note_layout(edit self, layout: [Target], drift: Drift) -> Bool {
   moved = layout.first_where(target => target.id == @target.id) else return true
   if moved.bounds != @target.bounds {
     if is_abrupt(@target.bounds.width(), moved.bounds.width())

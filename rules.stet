@@ -82,7 +82,7 @@ spec fn Pointer.has_gathered(
   now: Duration,
   actions: [Action],
 ) -> Bool {
-  @latch.is_closed
+  @latch.is_spent
     and chosen(actions).size == 0
     and if @press is some(press) {
       not press.is_over and press.has_gained(before, time, now, @settings)
@@ -95,7 +95,7 @@ spec fn Pointer.has_gathered(
 
 // Whether a press that was brought no time is released if it should be, and is otherwise as it was.
 spec fn Pointer.has_paused(self, before: Press, now: Duration, actions: [Action]) -> Bool {
-  has_looked_away = @gaze.motion is :steady and @latch.spent is none
+  has_looked_away = @gaze.motion is :steady and @latch.fired is none
   if before.is_over
       or has_looked_away
       or now - before.last_gain > @settings.longest_blink
@@ -127,8 +127,8 @@ spec fn Pointer.is_still_filling(self, before: Pointer, cursor: Point, time: Dur
     or (before.drop_spot is some(spot) and spot.distance_to(cursor) <= @settings.look_radius)
   every target in watched {
     full = if watched.size == 1 { target.dwell_time(@settings) } else { @settings.dwell }
-    @charges.holds(target.id, purpose, time)
-      and not @charges.holds(target.id, purpose, full)
+    @charges.has_at_least(target.id, purpose, time)
+      and not @charges.has_at_least(target.id, purpose, full)
       and (not goes_on or @charges.has_gained(before.charges, target.id, purpose, time))
   }
 }
@@ -171,7 +171,7 @@ spec fn Pointer.has_acted(
       [:magnify(request)] => request.is_about(watched, @drift.correct(position), @settings)
         and identical(@drift, before.drift)
       else =>
-        @drift.awaits(watched[0], position) and identical(@latch.spent?.target, some(watched[0]))
+        @drift.awaits(watched[0], position) and identical(@latch.fired?.target, some(watched[0]))
     }
     and match @press {
       some(press) => press.is_new(now) and identical(press.target, watched[0])
@@ -204,14 +204,14 @@ spec fn is_answer_to(watched: [Target], actions: [Action]) -> Bool {
 }
 
 spec fn Pointer.has_latched(self, position: Point, actions: [Action]) -> Bool {
-  @latch.is_closed
+  @latch.is_spent
     and identical(@latch.spot, some(Anchor { point: position }))
     and identical(@latch.hold, some(Hold { cursor: @drift.correct(position), gaze: position }))
     and (actions is [:magnify(_)]
-      or (@latch.spent is some(spent)
-        and is_for(actions, spent.target)
-        and spent.started_rest == (spent.target.role is :rest)
-        and identical(spent.anchor, Anchor { point: position })))
+      or (@latch.fired is some(fired)
+        and is_for(actions, fired.target)
+        and fired.started_rest == (fired.target.role is :rest)
+        and identical(fired.anchor, Anchor { point: position })))
 }
 
 spec fn Pointer.respects_latch(
@@ -224,11 +224,11 @@ spec fn Pointer.respects_latch(
 ) -> Bool {
   watched = aim.candidates(@targets, @mode, cursor, @settings)
   has_chosen = chosen(actions).size > 0
-  if not has_chosen and after.is_closed and not @latch.may_cover(position, watched, @settings) {
+  if not has_chosen and after.is_spent and not @latch.may_cover(position, watched, @settings) {
     return false
   }
 
-  if @latch.covers(position, watched, @settings) and (has_chosen or not after.is_closed) {
+  if @latch.covers(position, watched, @settings) and (has_chosen or not after.is_spent) {
     return false
   }
 

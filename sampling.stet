@@ -13,7 +13,7 @@ fn Pointer.pursue(edit self, sample: Sample) {
   }
 
   point = sample.point() else return
-  stride = @pursuit.follow(sample, @gaze, @latch, @drift, @settings) else return
+  stride = @pursuit.note_sample(sample, @gaze, @latch, @drift, @settings) else return
   @gaze.carry(stride.lag)
   if stride.is_spent or @latch.has_spent(stride.target) {
     @latch.trail = Anchor { point: @gaze.steadied(point, @settings) }
@@ -36,9 +36,9 @@ fn Pointer.watch(
   claim if old @press is some(press) and chosen(result).size == 0 {
     @press is some(after)
       and if interval.steady > 0s and press.is_alone_in((old self).watched_from(position)) {
-        @latch.is_closed and after.has_gained(press, interval.steady, now, @settings)
+        @latch.is_spent and after.has_gained(press, interval.steady, now, @settings)
       } else {
-        identical(after, Press { ..press, is_over: press.is_over or @latch.spent is none })
+        identical(after, Press { ..press, is_over: press.is_over or @latch.fired is none })
       }
   }
 
@@ -63,11 +63,11 @@ fn Pointer.watch(
     result,
     @latch,
   )
-  claim if @latch.is_closed { @charges.is_drained(old @charges, [], interval.tracked) }
+  claim if @latch.is_spent { @charges.is_drained(old @charges, [], interval.tracked) }
   claim @charges.is_drained(old @charges, (old self).watched_from(position), interval.tracked)
   claim if interval.steady > 0s
       and chosen(result).size == 0
-      and not (old @latch.is_closed or @latch.is_closed) {
+      and not (old @latch.is_spent or @latch.is_spent) {
     @is_still_filling(old self, @drift.correct(position), interval.steady)
   }
 
@@ -85,32 +85,32 @@ fn Pointer.watch(
   }
 
   claim if chosen(result).size > 0 and chosen(result) is not [:magnify(_)] {
-    @latch.spent is some(spent) and @drift.awaits(spent.target, position)
+    @latch.fired is some(fired) and @drift.awaits(fired.target, position)
   } else {
     identical(@drift, old @drift)
   }
 
   claim if chosen(result).size > 0 {
-    not old @latch.is_closed and @has_latched(position, chosen(result))
+    not old @latch.is_spent and @has_latched(position, chosen(result))
   }
 
   cursor = @drift.correct(position)
   watched = aim.candidates(@targets, @mode, cursor, @settings)
-  was_closed = @latch.is_closed
-  @latch.follow_look(position, cursor, watched, interval.steady, @settings)
-  @charges.drain(if @latch.is_closed { [] } else { watched[..] }, interval.tracked)
+  was_closed = @latch.is_spent
+  @latch.note_look(position, cursor, watched, interval.steady, @settings)
+  @charges.drain(if @latch.is_spent { [] } else { watched[..] }, interval.tracked)
 
   if edit @press is some(press) {
     // The latch forgets the target that fired once the user has looked away from it.
-    if @latch.spent is none { press.is_over = true }
+    if @latch.fired is none { press.is_over = true }
     if interval.steady > 0s and press.is_watched(watched) {
       if not press.gather(interval.steady, now, @settings) { return [] }
-      @latch = Latch.closed_at(position, cursor, press.target)
+      @latch = Latch.spent_at(position, cursor, press.target)
       return [:repeat(press.target.id, press.repeats)]
     }
   }
 
-  if was_closed or @latch.is_closed { return [] }
+  if was_closed or @latch.is_spent { return [] }
 
   if @mode is :dragging(_) { @restart_drop_if_moved(cursor) }
   if interval.steady == 0s or not @charge(watched, interval.steady) { return [] }

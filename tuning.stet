@@ -22,7 +22,7 @@ pub data Settings {
   wander: Distance = 40.0,
   // How long samples have to stay together to make a steady look.
   settle: Span = 100ms,
-  // Roughly how much of a look's past the cursor averages. More is calmer, and slower to follow.
+  // Roughly how much of a look's past the cursor averages. More is calmer, and lags more.
   smoothing: Span = 200ms,
   // Tracking may be lost for this long without ending a look or clearing its progress.
   longest_blink: Span = 500ms,

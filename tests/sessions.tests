@@ -127,7 +127,7 @@ fn Session.report(edit self, position: Point?) {
     expect frame.cursor is not none
   }
 
-  @follow_place(frame, by_dwell)
+  @note_place(frame, by_dwell)
   @carry_out(frame.actions)
 }
 
@@ -147,7 +147,7 @@ fn Session.hit_switch(edit self) {
   @carry_out(actions)
 }
 
-fn Session.follow_place(edit self, frame: Frame, by_dwell: [Action]) {
+fn Session.note_place(edit self, frame: Frame, by_dwell: [Action]) {
   @steady_gaze = none
   cursor = frame.cursor else return
   gaze = Point(cursor.x - @pointer.offset().x, cursor.y - @pointer.offset().y)
