@@ -2,24 +2,23 @@
 part of dwell
 
 // Activates a look's one candidate, or asks to magnify several. That spends the look.
-fn Pointer.act(edit self, watched: [Target], position: Point, now: Duration) -> List<Action> {
-  proved require every target in watched { target.is_live(@mode) }
+fn Pointer.act(edit self, look: Look, now: Duration) -> List<Action> {
+  proved require every target in look.candidates { target.is_live(@mode) }
 
-  cursor = @drift.correct(position)
   released = @release()
   @pursuit.spend()
   @charges = Charges()
-  if watched is [target] {
-    @latch = Latch.spent_at(position, cursor, target)
-    @drift.note_choice(target, position, aim.is_partly_covered(target, @targets, @mode, @settings))
-    activated = @activate(target, cursor, now)
+  if look.candidates is [target] {
+    @latch = Latch.after_acting(look, target)
+    @drift.note_choice(target, look.gaze, aim.is_partly_covered(target, @targets, @mode, @settings))
+    activated = @activate(target, look.cursor, now)
     prove identical(chosen(released + activated), activated)
     prove is_paired(old @press, released + activated, @press)
     return released + activated
   }
 
-  @latch = Latch.spent_at(position, cursor, none)
-  released + [:magnify(magnifier.request(watched, cursor, @settings))]
+  @latch = Latch.after_acting(look, none)
+  released + [:magnify(magnifier.request(look.candidates, look.cursor, @settings))]
 }
 
 fn Pointer.activate(edit self, target: Target, cursor: Point, now: Duration) -> List<Action> {

@@ -3,6 +3,13 @@ import ./geometry { Point, Rect }
 import ./targets { Mode, Target }
 import ./tuning { Settings }
 
+// A steady look, and the targets that it could be meant for.
+pub data Look {
+  gaze: Point,    // Where the tracker places it.
+  cursor: Point,  // The same, with the aiming offset.
+  candidates: List<Target>,
+}
+
 // Returns the live targets that a look at this point can't tell apart, so it's only clear if
 // there's exactly one. Where targets overlap, a later one is on top.
 pub fn candidates(layout: [Target], mode: Mode, point: Point, settings: Settings) -> List<Target> {

@@ -8,7 +8,7 @@ pub module
 
 part layouts, sampling, acting, rules
 
-import ./aim
+import ./aim { Look }
 import ./charges { Charge, Charges }
 import ./drift { Drift }
 import ./gaze { Gaze }
@@ -376,11 +376,10 @@ pub fn Pointer.hit_switch(edit self) -> List<Action> {
   if @gaze.motion is not :steady { return [] }
   position = @gaze.position() else panic("a steady look has a position")
   latest = @gaze.previous else panic("a steady look has a sample")
-  cursor = @drift.correct(position)
-  watched = aim.candidates(@targets, @mode, cursor, @settings)
-  if watched.is_empty() or @latch.would_close(position, cursor, watched, @settings) { return [] }
-  if watched is [only] and @has_left(only, latest) { return [] }
-  @act(watched, position, latest.at)
+  look = @look_at(position)
+  if look.candidates.is_empty() or @latch.blocks(look, @settings) { return [] }
+  if look.candidates is [only] and @has_left(only, latest) { return [] }
+  @act(look, latest.at)
 }
 
 // After a small move, the cursor takes a while to leave a target. The latest sample doesn't.

@@ -1,9 +1,10 @@
 // Remembers a look that has acted, so that it can't act again until the user has looked away.
 //
-// A stare wanders, and now and then it slips off what it's on. So the latch opens as soon as the
-// gaze is off, which lets the next target start to charge, but closes again if the gaze comes back
-// before it has clearly left. What lies under the action gets no such head start, and is held until
-// then.
+// A stare wanders, and now and then it slips off what it's on. So a look stops being spent as soon
+// as the gaze is off, which lets the next target start to charge, but is spent again if the gaze
+// comes back before it has clearly left. What lies under the action gets no such head start, and is
+// held until then.
+import ./aim { Look }
 import ./geometry { Point }
 import ./targets { Target }
 import ./tuning { Settings, Span }
@@ -23,57 +24,42 @@ pub data Fired {
 // can fire until the gaze has been far from there, however long that takes.
 pub data Hold { cursor: Point, gaze: Point }
 
-// The spot protects whatever appears under a still gaze, and the target protects a large one that
-// the gaze wanders over. Each is forgotten once the user has clearly left it.
+// Each of the four things that it remembers is forgotten once the user has clearly left it.
 pub data Latch {
-  spot: Anchor? = none,
-  trail: Anchor? = none,  // A second spot, which goes along as a spent look follows a target.
-  fired: Fired? = none,
-  hold: Hold? = none,
-  is_spent: Bool = false,
+  spot: Anchor? = none,    // Where the look acted. It protects whatever appears under a still gaze.
+  trail: Anchor? = none,   // A second spot, which goes along as a spent look follows a target.
+  fired: Fired? = none,    // It protects a large target that the gaze wanders over.
+  hold: Hold? = none,      // It protects whatever lies under the action.
+  is_spent: Bool = false,  // Whether the latest steady look acted, or was blocked by one of those.
 }
 
-// A look that asked for magnification has no target.
-pub fn Latch.spent_at(gaze: Point, cursor: Point, target: Target?) -> Latch {
-  anchor = Anchor { point: gaze }
+// The latch just after this look has acted. One that asked for magnification has no target.
+pub fn Latch.after_acting(look: Look, target: Target?) -> Latch {
+  anchor = Anchor { point: look.gaze }
   Latch {
     spot: anchor,
     fired: target.map(fired => Fired { target: fired, anchor, started_rest: fired.role is :rest }),
-    hold: Hold { cursor, gaze },
+    hold: Hold { cursor: look.cursor, gaze: look.gaze },
     is_spent: true,
   }
 }
 
-// Takes note of this much more of a steady look, and of its candidates.
-pub fn Latch.note_look(
-  edit self,
-  gaze: Point,
-  cursor: Point,
-  watched: [Target],
-  time: Span,
-  settings: Settings,
-) {
-  if @hold is some(hold) and is_far(hold.gaze, gaze, settings) { @hold = none }
+// Whether this look is spent. Between samples, `is_spent` can't say, since the layout, the mode or
+// the offset may have changed.
+pub fn Latch.blocks(self, look: Look, settings: Settings) -> Bool {
+  if @has_spot_at(look.gaze, settings) { return true }
 
-  @is_spent = @has_spot_at(gaze, settings)
-  update_spot(edit @spot, gaze, time, settings)
-  update_spot(edit @trail, gaze, time, settings)
-
-  if edit @fired is some(fired) {
-    if @is_spent or is_on(fired.target, cursor, watched, settings) {
-      fired.anchor = Anchor { point: gaze }
-
-      // A new look between this target and another may ask for magnification. Otherwise a target
-      // that fills the screen would lock the user out of the small ones on it.
-      is_exempt = watched.size > 1 or (watched is [only] and fired.spares(only))
-      if not is_exempt or @hold is not none { @is_spent = true }
-    } else if fired.anchor.leave(gaze, time, settings) {
-      @fired = none
-    }
+  if @hold is some(hold) and not is_far(hold.gaze, look.gaze, settings) {
+    return (look.candidates is [only] and only.bounds.has(hold.cursor))
+      or (@fired is some(fired) and fired.is_under(look, settings))
   }
 
-  // This comes last, since a look at a held target still counts as leaving the one that fired.
-  if @hold is some(hold) and watched is [only] and only.bounds.has(hold.cursor) { @is_spent = true }
+  // The gaze has left the action, so a look between the target that fired and another may ask for
+  // magnification. Otherwise one that fills the screen would lock the user out of those on it.
+  if look.candidates.size > 1 { return false }
+
+  fired = @fired else return false
+  fired.is_under(look, settings) and not (look.candidates is [only] and fired.spares(only))
 }
 
 pub fn Latch.has_spot_at(self, gaze: Point, settings: Settings) -> Bool {
@@ -81,40 +67,68 @@ pub fn Latch.has_spot_at(self, gaze: Point, settings: Settings) -> Bool {
     or (@trail is some(trail) and trail.is_near(gaze, settings))
 }
 
-// Whether this is the target that fired, and needs a look away from it altogether.
-pub fn Latch.has_spent(self, target: Target) -> Bool {
-  @fired is some(fired) and fired.target.id == target.id and not fired.spares(target)
+// Notes this much more of a steady look, and forgets whatever it has clearly left. Returns true if
+// that completes a look away from the target that fired.
+pub fn Latch.note_look(edit self, look: Look, time: Span, settings: Settings) -> Bool {
+  @is_spent = @blocks(look, settings)
+
+  if @hold is some(hold) and is_far(hold.gaze, look.gaze, settings) { @hold = none }
+  is_on_spot = update_spot(edit @spot, look.gaze, time, settings)
+  is_on_trail = update_spot(edit @trail, look.gaze, time, settings)
+
+  edit fired = @fired else return false
+  if is_on_spot or is_on_trail or fired.is_under(look, settings) {
+    fired.anchor = Anchor { point: look.gaze }
+    return false
+  }
+
+  has_looked_away = fired.anchor.leave(look.gaze, time, settings)
+  if has_looked_away { @fired = none }
+  has_looked_away
 }
 
-fn update_spot(edit spot: Anchor?, gaze: Point, time: Span, settings: Settings) {
-  edit anchor = spot else return
-  if anchor.is_near(gaze, settings) {
-    anchor.time_away = 0s
-  } else if anchor.leave(gaze, time, settings) {
-    spot = none
+// Notes that the gaze has followed a moving target to here. The look is spent here too if it set
+// off spent, or if that's the target that fired.
+pub fn Latch.carry(edit self, gaze: Point, target: Target, was_spent: Bool) {
+  has_fired = @fired is some(fired) and fired.target.id == target.id and not fired.spares(target)
+  if was_spent or has_fired { @trail = Anchor { point: gaze } }
+}
+
+// Keeps up with a target that moves. One that's gone is remembered where it last was.
+pub fn Latch.note_layout(edit self, layout: [Target]) {
+  edit fired = @fired else return
+  if layout.first_where(target => target.id == fired.target.id) is some(moved) {
+    fired.target = moved
   }
 }
 
-fn Anchor.is_near(self, gaze: Point, settings: Settings) -> Bool {
-  @point.distance_to(gaze) <= settings.look_radius
+fn Fired.is_under(self, look: Look, settings: Settings) -> Bool {
+  if look.candidates.is_empty() {
+    return @target.bounds.distance_to(look.cursor) <= settings.reach
+  }
+
+  // To the user, a target that takes another's exact place is the same button.
+  look.candidates.any(other => other.id == @target.id or other.bounds == @target.bounds)
 }
 
 // A wake target may be too large to look away from, so a new look within it will do. But reading
 // along a wide rest toggle mustn't undo it.
 fn Fired.spares(self, target: Target) -> Bool { target.role is :wake and not @started_rest }
 
-// Whether a steady look here, with these candidates, is spent. Between samples, `is_closed` can't
-// say, since the layout, the mode or the offset may have changed.
-pub fn Latch.would_close(
-  self,
-  gaze: Point,
-  cursor: Point,
-  watched: [Target],
-  settings: Settings,
-) -> Bool {
-  var trial = copy self
-  trial.note_look(gaze, cursor, watched, 0s, settings)
-  trial.is_spent
+// Forgets the spot once it's been left. Returns true if the gaze is on it.
+fn update_spot(edit spot: Anchor?, gaze: Point, time: Span, settings: Settings) -> Bool {
+  edit anchor = spot else return false
+  if anchor.is_near(gaze, settings) {
+    anchor.time_away = 0s
+    return true
+  }
+
+  if anchor.leave(gaze, time, settings) { spot = none }
+  false
+}
+
+fn Anchor.is_near(self, gaze: Point, settings: Settings) -> Bool {
+  @point.distance_to(gaze) <= settings.look_radius
 }
 
 // Returns true once the gaze is too far away, or has been away too long, to be just wandering.
@@ -125,21 +139,6 @@ fn Anchor.leave(edit self, gaze: Point, time: Span, settings: Settings) -> Bool 
 
 fn is_far(place: Point, gaze: Point, settings: Settings) -> Bool {
   place.distance_to(gaze) > settings.look_radius + settings.wander
-}
-
-fn is_on(target: Target, cursor: Point, watched: [Target], settings: Settings) -> Bool {
-  if watched.is_empty() { return target.bounds.distance_to(cursor) <= settings.reach }
-
-  // To the user, a target that takes another's exact place is the same button.
-  watched.any(other => other.id == target.id or other.bounds == target.bounds)
-}
-
-// Keeps up with a target that moves. One that's gone is remembered where it last was.
-pub fn Latch.note_layout(edit self, layout: [Target]) {
-  edit fired = @fired else return
-  if layout.first_where(target => target.id == fired.target.id) is some(moved) {
-    fired.target = moved
-  }
 }
 
 // The claims in dwell.stet are written in terms of these definitions, which are never compiled.

@@ -15,9 +15,7 @@ fn Pointer.pursue(edit self, sample: Sample) {
   point = sample.point() else return
   stride = @pursuit.note_sample(sample, @gaze, @latch, @drift, @settings) else return
   @gaze.carry(stride.lag)
-  if stride.is_spent or @latch.has_spent(stride.target) {
-    @latch.trail = Anchor { point: @gaze.steadied(point, @settings) }
-  }
+  @latch.carry(@gaze.steadied(point, @settings), stride.target, stride.is_spent)
 }
 
 // Charges what a steady look is on, and acts once a charge is full or a repeat is due.
@@ -94,27 +92,30 @@ fn Pointer.watch(
     not old @latch.is_spent and @has_latched(position, chosen(result))
   }
 
-  cursor = @drift.correct(position)
-  watched = aim.candidates(@targets, @mode, cursor, @settings)
-  was_closed = @latch.is_spent
-  @latch.note_look(position, cursor, watched, interval.steady, @settings)
-  @charges.drain(if @latch.is_spent { [] } else { watched[..] }, interval.tracked)
+  look = @look_at(position)
+  was_spent = @latch.is_spent
+  has_looked_away = @latch.note_look(look, interval.steady, @settings)
+  @charges.drain(if @latch.is_spent { [] } else { look.candidates[..] }, interval.tracked)
 
   if edit @press is some(press) {
-    // The latch forgets the target that fired once the user has looked away from it.
-    if @latch.fired is none { press.is_over = true }
-    if interval.steady > 0s and press.is_watched(watched) {
+    if has_looked_away { press.is_over = true }
+    if interval.steady > 0s and press.is_watched(look.candidates) {
       if not press.gather(interval.steady, now, @settings) { return [] }
-      @latch = Latch.spent_at(position, cursor, press.target)
+      @latch = Latch.after_acting(look, press.target)
       return [:repeat(press.target.id, press.repeats)]
     }
   }
 
-  if was_closed or @latch.is_spent { return [] }
+  if was_spent or @latch.is_spent { return [] }
 
-  if @mode is :dragging(_) { @restart_drop_if_moved(cursor) }
-  if interval.steady == 0s or not @charge(watched, interval.steady) { return [] }
-  @act(watched, position, now)
+  if @mode is :dragging(_) { @restart_drop_if_moved(look.cursor) }
+  if interval.steady == 0s or not @charge(look.candidates, interval.steady) { return [] }
+  @act(look, now)
+}
+
+fn Pointer.look_at(self, position: Point) -> Look {
+  cursor = @drift.correct(position)
+  Look { gaze: position, cursor, candidates: aim.candidates(@targets, @mode, cursor, @settings) }
 }
 
 // A drop chooses a place as well as a zone, so its dwell has to be spent in one spot.
