@@ -336,12 +336,7 @@ pub fn Pointer.feed(edit self, sample: Sample) -> Frame fails OutOfOrder {
 
   prove identical(chosen(actions), chosen(unreleased))
   cursor = position.map(point => @drift.correct(point))
-  var rings = @charges.entries.map(charge => @ring(charge))
-  if @press is some(press) {
-    rings.push(ring_on(press.target, :repeat, press.gathered, press.needed(@settings)))
-  }
-
-  Frame { cursor, motion: @gaze.motion, is_spent: @latch.is_spent, rings, actions }
+  Frame { cursor, motion: @gaze.motion, is_spent: @latch.is_spent, rings: @rings(), actions }
 }
 
 // Call this when the user hits a switch. It does at once what a full dwell of the look at the

@@ -94,23 +94,14 @@ fn Pointer.watch(
 
   look = @look_at(position)
   was_spent = @latch.is_spent
-  has_looked_away = @latch.note_look(look, interval.steady, @settings)
-  @charges.drain(if @latch.is_spent { [] } else { look.candidates[..] }, interval.tracked)
-
-  if edit @press is some(press) {
-    if has_looked_away { press.is_over = true }
-    if interval.steady > 0s and press.is_watched(look.candidates) {
-      if not press.gather(interval.steady, now, @settings) { return [] }
-      @latch = Latch.after_acting(look, press.target)
-      return [:repeat(press.target.id, press.repeats)]
-    }
+  @leave_behind(look, interval)
+  if interval.steady > 0s and @press is some(press) and press.is_watched(look.candidates) {
+    return @keep_pressing(look, interval.steady, now)
   }
 
+  // The time since the previous sample only counts if the look was free at both ends of it.
   if was_spent or @latch.is_spent { return [] }
-
-  if @mode is :dragging(_) { @restart_drop_if_moved(look.cursor) }
-  if interval.steady == 0s or not @charge(look.candidates, interval.steady) { return [] }
-  @act(look, now)
+  if @charge(look, interval.steady) { @act(look, now) } else { [] }
 }
 
 fn Pointer.look_at(self, position: Point) -> Look {
@@ -118,8 +109,37 @@ fn Pointer.look_at(self, position: Point) -> Look {
   Look { gaze: position, cursor, candidates: aim.candidates(@targets, @mode, cursor, @settings) }
 }
 
-// A drop chooses a place as well as a zone, so its dwell has to be spent in one spot.
-fn Pointer.restart_drop_if_moved(edit self, cursor: Point) {
+// Lets go of what the look isn't on. The latch forgets it, its press ends and its attention drains.
+fn Pointer.leave_behind(edit self, look: Look, interval: gaze.Interval) {
+  has_looked_away = @latch.note_look(look, interval.steady, @settings)
+  if has_looked_away and edit @press is some(press) { press.is_over = true }
+  @charges.drain(if @latch.is_spent { [] } else { look.candidates[..] }, interval.tracked)
+}
+
+// Gives the press this much more time, and returns its repeat if that makes one due.
+fn Pointer.keep_pressing(edit self, look: Look, time: Span, now: Duration) -> List<Action> {
+  proved require @press?.is_over == false
+
+  edit press = @press else panic("a target is pressed")
+  if not press.gather(time, now, @settings) { return [] }
+  @latch = Latch.after_acting(look, press.target)
+  [:repeat(press.target.id, press.repeats)]
+}
+
+// Gives each candidate this much more attention. Returns true if that fills any of their charges.
+fn Pointer.charge(edit self, look: Look, time: Span) -> Bool {
+  if @mode is :dragging(_) { @restart_dwell_if_moved(look.cursor) }
+  if time == 0s { return false }
+
+  purpose: Purpose = if look.candidates.size == 1 { :activate } else { :magnify }
+  @charges.add(look.candidates, purpose, time)
+  look.candidates.any(
+    target => @charges.has_reached(target.id, purpose, needed(target, purpose, @settings))
+  )
+}
+
+// A drop chooses a place as well as a zone, so in a drag any dwell has to be spent in one spot.
+fn Pointer.restart_dwell_if_moved(edit self, cursor: Point) {
   is_under_way = @charges.entries.size > 0
   if is_under_way
       and @drop_spot is some(spot)
@@ -131,17 +151,17 @@ fn Pointer.restart_drop_if_moved(edit self, cursor: Point) {
   @charges = Charges()
 }
 
-// Returns true if that fills any of their charges.
-fn Pointer.charge(edit self, watched: [Target], time: Span) -> Bool {
-  purpose: Purpose = if watched.size == 1 { :activate } else { :magnify }
-  @charges.add(watched, purpose, time)
-  watched.any(
-    target => @charges.has_reached(target.id, purpose, needed(target, purpose, @settings))
-  )
-}
-
 fn needed(target: Target, purpose: Purpose, settings: Settings) -> Dwell {
   if purpose is :magnify { settings.dwell } else { target.dwell_time(settings) }
+}
+
+fn Pointer.rings(self) -> List<Ring> {
+  var rings = @charges.entries.map(charge => @ring(charge))
+  if @press is some(press) {
+    rings.push(ring_on(press.target, :repeat, press.gathered, press.needed(@settings)))
+  }
+
+  rings
 }
 
 fn Pointer.ring(self, charge: Charge) -> Ring {
