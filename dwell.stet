@@ -3,6 +3,10 @@
 // Give a Pointer the targets on the screen, and feed it each sample from the tracker. It returns a
 // Frame with what to draw and what to do. It reads no clock, so the same samples always give the
 // same frames.
+//
+// This file has all that a caller uses. `feed` takes each sample through the steps in
+// sampling.stet, and a full dwell or the switch ends in acting.stet. The claims name rules in
+// rules.stet.
 
 pub module
 
@@ -92,11 +96,27 @@ pub type Pointer {
   charges: Charges = Charges(),
   latch: Latch = Latch {},
   drift: Drift = Drift(),
-  drop_spot: Point? = none,  // Where the cursor was when the dwell to drop last started.
+  drop_spot: Point? = none,  // Where the cursor was when a dwell in a drag last started.
   press: Press? = none,
 }
+  // There's one wake target at most, and the offset stays small.
   claim @targets.count(target => target.role is :wake) <= 1
+  claim @drift.is_within(@settings.largest_offset)
+  // A press that goes on is of the target that fired, and nothing is pressed in rest mode.
+  claim if @press is some(press) {
+    press.is_within_limit()
+      and @mode is not :resting
+      and (press.is_over or @latch.fired?.target.id == press.target.id)
+  }
+  // A look is only steady if the latest sample saw the user.
+  claim if @gaze.motion is :steady {
+    @gaze.position() is not none and @gaze.previous is some(latest) and gaze.is_seen(latest)
+  }
+  // The rest say which calls may change each field.
+  claim every pub method { identical(@settings, old @settings) }
+  claim every pub method except [set_targets] { identical(@targets, old @targets) }
   claim every pub method except [feed, hit_switch, rest, wake, cancel_drag] { @mode == old @mode }
+  claim every pub method except [feed, restart_tracking] { identical(@gaze, old @gaze) }
   claim every pub method except [feed] { @charges.grew_by_at_most(old @charges, 0s) }
   claim every pub method except [feed, hit_switch] { @latch.is_same_look_as(old @latch) }
   claim every pub method except [confirm, forget_offset] {
@@ -105,7 +125,6 @@ pub type Pointer {
   claim every pub method except [feed, hit_switch, confirm, forget_offset] {
     identical(@drift, old @drift)
   }
-  claim @drift.is_within(@settings.largest_offset)
   claim every pub method except [
     feed,
     hit_switch,
@@ -115,15 +134,6 @@ pub type Pointer {
     cancel_drag,
     release,
   ] { identical(@press, old @press) }
-  claim if @press is some(press) {
-    press.is_within_limit()
-      and @mode is not :resting
-      and (press.is_over or @latch.fired?.target.id == press.target.id)
-  }
-  claim every pub method except [feed, restart_tracking] { identical(@gaze, old @gaze) }
-  claim if @gaze.motion is :steady {
-    @gaze.position() is not none and @gaze.previous is some(latest) and gaze.is_seen(latest)
-  }
 
 pub fn Pointer.new(settings: Settings = Settings {}) -> Pointer { Pointer { settings } }
 
@@ -171,146 +181,26 @@ pub fn Pointer.set_targets(edit self, take targets: List<Target>) fails LayoutEr
 
 // Takes the tracker's next sample.
 pub fn Pointer.feed(edit self, sample: Sample) -> Frame fails OutOfOrder {
+  spec seen = (old self).seen_until(sample)
+
+  // Only a sample that's out of order is refused, and that changes nothing.
   claim fails == (old @gaze.previous is some(previous) and sample.at < previous.at)
-  claim if fails { identical(self, old self) }
+  claim if fails { identical(self, old self) } else { @reports(sample, result) }
+
+  // The rules of attention.
+  claim if succeeds { @counts_no_more_than(old self, seen, result.actions) }
+  claim if succeeds { @charges_a_steady_look(old self, sample, result) }
+  claim if succeeds { @drains_the_unwatched(old self, seen) }
+  claim if succeeds { @outlasts_only_a_blink(old self, sample) }
+
+  // The rules of actions.
+  claim if succeeds { @acts_on_its_look(old self, result.actions) }
+  claim if succeeds { @acts_once_per_look(old self, sample, result) }
   claim if succeeds { is_allowed(old @mode, result.actions, @mode) }
 
-  // Only time in which the user was seen adds to a charge, and only a full charge acts.
-  spec seen = gaze.seen_between(old @gaze.previous, sample, old @settings)
-
-  claim if succeeds {
-    identical(@gaze.previous, some(sample)) and result.motion == @gaze.motion
-  }
-
-  claim @charges.grew_by_at_most(old @charges, seen)
-  claim if succeeds and chosen(result.actions).size > 0 {
-    seen > 0s and (old self).is_earned(chosen(result.actions), seen) and @charges.entries.size == 0
-  }
-
-  // The look first goes along with any target that the sample has followed.
-  spec carried = (old self).after_pursuing(sample)
-
-  // A look that holds and isn't spent gives all of its time to each candidate, and acts as soon as
-  // one of them has had its dwell.
-  claim if succeeds and carried.gaze.is_continued_by(sample, @settings) { result.motion is :steady }
-  claim if succeeds
-      and carried.gaze.is_continued_by(sample, @settings)
-      and chosen(result.actions).size == 0
-      and not (old @latch.is_spent or result.is_spent) {
-    result.cursor is some(cursor) and @is_still_filling(old self, cursor, seen)
-  }
-
-  // A dwell to drop is measured from where it starts, and not from any place before that.
-  claim if succeeds
-      and @mode is :dragging(_)
-      and old @charges.entries.size == 0
-      and @charges.entries.size > 0 {
-    identical(@drop_spot, result.cursor)
-  }
-
-  // A blink costs no attention, and any longer without tracked time costs all of it.
-  claim if succeeds {
-    @gaze.last_tracked == if seen > 0s { some(sample.at) } else { old @gaze.last_tracked }
-  }
-
-  claim if succeeds and seen == 0s {
-    if (old @gaze).was_tracked_lately(sample, @settings) {
-      @charges.keeps(old @charges) or (@mode is :dragging(_) and gaze.is_seen(sample))
-    } else {
-      @charges.entries.size == 0
-    }
-  }
-
-  // A glance that's too short to settle never outlasts a loss of more than the longest gap.
-  claim if succeeds and (old @gaze).is_cut_off_before(sample, @settings) {
-    @gaze.has_no_glance_before(sample)
-  }
-
-  // Whatever isn't being watched loses attention, and during a jump nothing is.
-  claim if succeeds and result.motion is :jumping { @charges.is_drained(old @charges, [], seen) }
-  claim if succeeds and result.motion is :steady and result.cursor is some(cursor) {
-    @charges.is_drained(old @charges, aim.candidates(@targets, @mode, cursor, @settings), seen)
-  }
-
-  // A spent look attends to nothing, so the slips of one stare can't add up to another action.
-  claim if succeeds and result.motion is :steady and result.is_spent {
-    @charges.is_drained(old @charges, [], seen)
-  }
-
-  // A look with one candidate can only activate it, and one with more can only magnify.
-  claim if succeeds and chosen(result.actions).size > 0 {
-    result.cursor is some(cursor)
-      and is_answer_to(
-        aim.candidates(old @targets, old @mode, cursor, @settings),
-        chosen(result.actions),
-      )
-  }
-
-  claim if succeeds and chosen(result.actions) is [:magnify(request)] {
-    result.cursor is some(cursor)
-      and request.is_about(aim.candidates(@targets, @mode, cursor, @settings), cursor, @settings)
-  }
-
-  // The choice that can be confirmed is the latest target to fire, with the uncorrected gaze.
-  claim if succeeds
-      and chosen(result.actions).size > 0
-      and chosen(result.actions) is not [:magnify(_)] {
-    @latch.fired is some(fired)
-      and @gaze.position() is some(position)
-      and @drift.awaits(fired.target, position)
-  } else {
-    identical(@drift, old @drift)
-  }
-
-  // Acting closes the latch, nothing acts while it's closed, and only a steady look changes it.
-  claim if succeeds { result.is_spent == @latch.is_spent }
-  claim if succeeds and chosen(result.actions).size > 0 {
-    not old @latch.is_spent
-      and @gaze.position() is some(position)
-      and @has_latched(position, chosen(result.actions))
-  }
-
-  claim if succeeds and @gaze.motion is not :steady { identical(@latch, carried.latch) }
-
-  // Whatever fires, it doesn't lie under the last action, unless the gaze has clearly left there.
-  claim if succeeds
-      and chosen(result.actions).size > 0
-      and chosen(result.actions) is not [:magnify(_)] {
-    @gaze.position() is some(position) and any target in @targets {
-      is_for(chosen(result.actions), target) and not (old @latch).holds(target, position, @settings)
-    }
-  }
-
-  // A look at the spot that acted, or at just that target or a held one, does nothing while they're
-  // remembered. Short of a new action, they're only forgotten once the gaze has clearly left them.
-  // A look at any other target isn't spent, and one that's far enough away makes the latch forget.
-  claim if succeeds and result.motion is :steady {
-    @gaze.position() is some(position)
-      and result.cursor is some(cursor)
-      and carried.respects_latch(position, cursor, seen, result.actions, @latch)
-  }
-
-  // A press is released once, and only repeats before that. It starts with nothing gathered.
+  // The rules of presses.
   claim if succeeds { is_paired(old @press, result.actions, @press) }
-  claim if succeeds and chosen(result.actions).size > 0 and @press is some(press) {
-    press.is_new(sample.at) and any target in @targets { identical(target, press.target) }
-  }
-
-  // A press gains no time but what was seen of a steady look at just its target, and gains all of
-  // that while the look holds. Any other sample leaves it as it was, or releases it for a reason.
-  claim if succeeds and old @press is some(press) {
-    is_watched = result.motion is :steady
-      and result.cursor is some(cursor)
-      and press.is_alone_in(aim.candidates(old @targets, old @mode, cursor, @settings))
-    (is_watched and seen > 0s and @has_gathered(press, seen, sample.at, result.actions))
-      or (not (is_watched and carried.gaze.is_continued_by(sample, @settings))
-        and @has_paused(press, sample.at, result.actions))
-  }
-
-  // A repeat is the last action for what's spent and held.
-  claim if succeeds and result.actions is [:repeat(_, _), ..] {
-    @gaze.position() is some(position) and @has_latched(position, result.actions[..1])
-  }
+  claim if succeeds { @repeats_on_time(old self, sample, result) }
 
   if @gaze.previous is some(previous) and sample.at < previous.at {
     fail OutOfOrder { at: sample.at, previous: previous.at }
@@ -349,24 +239,10 @@ pub fn Pointer.hit_switch(edit self) -> List<Action> {
   // its one candidate for another target.
   claim (result.size > 0) == (old self).is_ready_to_act()
   claim if result.size == 0 { identical(self, old self) }
-  claim if result.size > 0 {
-    @gaze.previous is some(latest)
-      and gaze.is_seen(latest)
-      and @gaze.position() is some(position)
-      and @has_acted(old self, position, latest.at, chosen(result))
-  }
+  claim if result.size > 0 { @has_hit_the_latest_look(old self, chosen(result)) }
 
-  // Whatever fires, it doesn't lie under the last action, and the user wasn't last seen on another
-  // target. Nor is it the one that last fired, unless it wakes, and didn't start the rest.
-  claim if result.size > 0 and chosen(result) is not [:magnify(_)] {
-    @gaze.position() is some(position) and any target in @targets {
-      is_for(chosen(result), target)
-        and not (old @latch).holds(target, position, @settings)
-        and ((old @latch).fired?.target.id != target.id
-          or (target.role is :wake and (old @latch).fired?.started_rest == false))
-        and not (old self).is_seen_on_another(target)
-    }
-  }
+  // It then does all that a full dwell would.
+  claim @acts_on_its_look(old self, result)
 
   if @gaze.motion is not :steady { return [] }
   position = @gaze.position() else panic("a steady look has a position")

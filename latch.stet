@@ -141,7 +141,7 @@ fn is_far(place: Point, gaze: Point, settings: Settings) -> Bool {
   place.distance_to(gaze) > settings.look_radius + settings.wander
 }
 
-// The claims in dwell.stet are written in terms of these definitions, which are never compiled.
+// The rules in rules.stet are written in terms of these definitions, which are never compiled.
 
 // Whether a steady look here, with these candidates, is on the spot or the target that acted, or
 // on just a held target. Once the gaze has been far from where it acted, a look at that target

@@ -25,3 +25,15 @@ fn check_layout(targets: [Target]) fails LayoutError {
     }
   }
 }
+
+spec fn is_valid_layout(targets: [Target]) -> Bool {
+  targets.count(target => target.role is :wake) <= 1 and every at, target in targets {
+    target.bounds.has_area() and every earlier in targets[..at] { earlier.id != target.id }
+  }
+}
+
+spec fn stands_still(before: [Target], after: [Target]) -> Bool {
+  every target in after {
+    every earlier in before { earlier.id != target.id or earlier.bounds == target.bounds }
+  }
+}

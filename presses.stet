@@ -54,7 +54,7 @@ fn Press.end_at_limit(edit self) {
   if @target.repeat_limit is some(limit) and @repeats >= limit { @is_over = true }
 }
 
-// The claims in dwell.stet are written in terms of these definitions, which are never compiled.
+// The rules in rules.stet are written in terms of these definitions, which are never compiled.
 
 pub spec fn Press.is_new(self, now: Duration) -> Bool {
   @last_gain == now and @repeats == 0 and @gathered == 0s and not @is_over

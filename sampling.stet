@@ -25,72 +25,14 @@ fn Pointer.watch(
   interval: gaze.Interval,
   now: Duration,
 ) -> List<Action> {
-  claim is_allowed(old @mode, result, @mode)
-  claim is_paired(old @press, result, @press)
-  claim if chosen(result).size > 0 and @press is some(press) {
-    press.is_new(now) and any target in @targets { identical(target, press.target) }
-  }
+  proved require @gaze.motion is :steady and identical(@gaze.position(), some(position))
+  claim @drains_the_unwatched(old self, interval.tracked)
 
-  claim if old @press is some(press) and chosen(result).size == 0 {
-    @press is some(after)
-      and if interval.steady > 0s and press.is_alone_in((old self).watched_from(position)) {
-        @latch.is_spent and after.has_gained(press, interval.steady, now, @settings)
-      } else {
-        identical(after, Press { ..press, is_over: press.is_over or @latch.fired is none })
-      }
-  }
-
-  claim if old @press is some(press) and chosen(result).size > 0 {
-    not press.is_alone_in((old self).watched_from(position))
-  }
-
-  claim if result is [:repeat(_, _), ..] { result.size == 1 and @has_latched(position, result) }
-  claim if result is [:release(_), ..] { result.size > 1 }
-  claim @charges.grew_by_at_most(old @charges, interval.steady)
-  claim if chosen(result).size > 0 {
-    interval.steady > 0s
-      and (old self).is_earned(chosen(result), interval.steady)
-      and is_answer_to((old self).watched_from(position), chosen(result))
-      and @charges.entries.size == 0
-  }
-
-  claim (old self).respects_latch(
-    position,
-    (old @drift).correct(position),
-    interval.steady,
-    result,
-    @latch,
-  )
-  claim if @latch.is_spent { @charges.is_drained(old @charges, [], interval.tracked) }
-  claim @charges.is_drained(old @charges, (old self).watched_from(position), interval.tracked)
-  claim if interval.steady > 0s
-      and chosen(result).size == 0
-      and not (old @latch.is_spent or @latch.is_spent) {
-    @is_still_filling(old self, @drift.correct(position), interval.steady)
-  }
-
-  claim if @mode is :dragging(_) and old @charges.entries.size == 0 and @charges.entries.size > 0 {
-    identical(@drop_spot, some(@drift.correct(position)))
-  }
-
-  claim if interval.tracked == 0s and interval.steady == 0s {
-    @charges.entries.size <= old @charges.entries.size
-      and (@charges.keeps(old @charges) or @mode is :dragging(_))
-  }
-
-  claim if chosen(result) is [:magnify(request)] {
-    request.is_about(@watched_from(position), @drift.correct(position), @settings)
-  }
-
-  claim if chosen(result).size > 0 and chosen(result) is not [:magnify(_)] {
-    @latch.fired is some(fired) and @drift.awaits(fired.target, position)
-  } else {
-    identical(@drift, old @drift)
-  }
-
-  claim if chosen(result).size > 0 {
-    not old @latch.is_spent and @has_latched(position, chosen(result))
-  }
+  // feed's rules go by the time that was tracked. These say that only the steady part of it counts.
+  claim @counts_no_more_than(old self, interval.steady, result)
+  claim @charges_all_of(old self, position, interval.steady, result)
+  claim @presses_for(old self, position, interval.steady, now, result)
+  claim @respects_latch(old self, position, interval.steady, result)
 
   look = @look_at(position)
   was_spent = @latch.is_spent
