@@ -249,15 +249,17 @@ pub fn Pointer.hit_switch(edit self) -> List<Action> {
   latest = @gaze.previous else panic("a steady look has a sample")
   look = @look_at(position)
   if look.candidates.is_empty() or @latch.blocks(look, @settings) { return [] }
-  if look.candidates is [only] and @has_left(only, latest) { return [] }
-  @act(look, latest.at)
-}
 
-// After a small move, the cursor takes a while to leave a target. The latest sample doesn't.
-fn Pointer.has_left(self, target: Target, latest: Sample) -> Bool {
-  if @pursuit.is_behind_another(target.id) { return true }
-  latest.position is some(point)
-    and aim.is_on_another(@targets, @mode, @drift.correct(point), target.id)
+  if look.candidates is [only] {
+    // The user may have gone on with a moving target since the latest sample.
+    if @pursuit.is_behind_another(only.id) { return [] }
+
+    // After a small move, the cursor takes a while to leave a target. The latest sample doesn't.
+    point = latest.position else panic("a steady look's sample has a position")
+    if aim.is_on_another(@targets, @mode, @drift.correct(point), only.id) { return [] }
+  }
+
+  @act(look, latest.at)
 }
 
 // Says that the latest choice, of this target, was what the user meant, so that the offset can
@@ -333,6 +335,8 @@ pub fn Pointer.restart_tracking(edit self) {
   claim @charges.entries.size == 0 and identical(@gaze, Gaze())
   claim identical(@press, (old @press).map(press => Press { ..press, is_over: true }))
 
+  // A restart isn't a look away, so the latch is kept. So is the pursuit, which holds no times, and
+  // without which a spent look that's following a target would be taken for a new one.
   @gaze = Gaze()
   @charges = Charges()
   if edit @press is some(press) { press.is_over = true }

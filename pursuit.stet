@@ -1,7 +1,7 @@
 // Notices when the gaze follows a target that moves.
 //
 // A sample that moves just as the target did shows that at once. But noise is usually far larger
-// than one step. So the steps add up, and each sample is compared with where a gaze that followed
+// than one move. So the moves add up, and each sample is compared with where a gaze that followed
 // them would be, and with where a still one would.
 import ./aim
 import ./drift { Drift }
@@ -11,40 +11,53 @@ import ./latch { Latch }
 import ./targets { Mode, Target }
 import ./tuning { Settings, Span }
 
-// A sample has moved just as the target did if it's off by less than this part of the step.
+// A sample has moved just as the target did if it's off by less than this part of the move.
 const tolerance = 0.1
 
-// Roughly how long the steps add up for. It has to outlast the slow wander of a stare.
+// Roughly how long the moves add up for. It has to outlast the slow wander of a stare.
 const memory = 1s
 
 // A target that grows or shrinks by more than this factor at once hasn't moved. It's been laid out
 // afresh, as in a magnified view, where a look at it has to be a new one.
 const largest_zoom = 1.25
 
+// The settings advise a look radius of this many times the tracker's jitter.
+const jitters_per_look_radius = 3.0
+
+// Taking a still gaze to follow would throw it off its spot by the lag. So this part of the lag is
+// added to the evidence that's needed.
+const doubt_per_lag = 0.5
+
 const no_lag = Point(0.0, 0.0)
 
-// Two guesses at the uncorrected gaze, from the samples that have been on a target.
-type Course {
+// Where the uncorrected gaze would be now, if it had followed a target.
+type Forecast {
   target: Target,  // As the latest layout has it.
-  margin: F64,     // A sample that's this far outside it isn't on it.
+  margin: F64,     // A sample that's this far outside the target isn't on it.
+  gaze: Point,
+  lag: Point = no_lag,  // How much of the movement the steadied gaze would have yet to make.
+}
+
+// Two guesses at the gaze, from all the samples since a target set off, and which they favor.
+type Evidence {
   if_still: Point,
-  if_following: Point,
-  lag: Point = no_lag,  // How much of its movement the steadied gaze would have yet to make.
-  is_followed: Bool = false,
+  if_following: Forecast,
+  is_following: Bool = false,
   is_spent: Bool = false,  // The look has acted, or set off from the spot that did.
 }
 
-// A sample has followed this target, and left the steadied gaze behind by this much.
-pub data Stride { target: Target, lag: Point, is_spent: Bool }
+// What a sample shows: the look has followed this target, and has to move by `shift` to catch up.
+pub data CatchUp { target: Target, shift: Point, is_spent: Bool }
 
 pub type Pursuit {
   last_seen: Point? = none,
-  step: Course? = none,    // From that sample alone, on the target that was nearest to it.
-  course: Course? = none,  // From all the samples since a target set off.
+  forecast: Forecast? = none,  // From that sample alone, for the target that was nearest to it.
+  evidence: Evidence? = none,  // It starts when a sample bears out a forecast that has moved.
 }
 
 pub fn Pursuit.new() -> Pursuit { Pursuit {} }
 
+// Moves each forecast along with its target.
 pub fn Pursuit.note_layout(
   edit self,
   before: [Target],
@@ -55,18 +68,23 @@ pub fn Pursuit.note_layout(
 ) {
   // A cursor that lags the samples could come within reach of anything this near to them.
   range = settings.reach + settings.look_radius
-  if @step is none
+  if @forecast is none
       and @last_seen is some(point)
       and aim.nearest_target(before, mode, drift.correct(point), range) is some(target) {
     margin = target.bounds.distance_to(drift.correct(point)) + settings.separation
-    @step = Course { target, margin, if_still: point, if_following: point }
+    @forecast = Forecast { target, margin, gaze: point }
   }
 
-  if edit @step is some(step) and not step.note_layout(after, drift) { @step = none }
-  if edit @course is some(course) and not course.note_layout(after, drift) { @course = none }
+  if edit @forecast is some(forecast) and not forecast.note_layout(after, drift) {
+    @forecast = none
+  }
+
+  if edit @evidence is some(evidence) and not evidence.if_following.note_layout(after, drift) {
+    @evidence = none
+  }
 }
 
-// Takes a sample before the gaze does. Returns none unless it has followed a target's movement.
+// Notes a sample before the gaze does. Returns none unless it has followed a target's movement.
 pub fn Pursuit.note_sample(
   edit self,
   sample: Sample,
@@ -74,60 +92,122 @@ pub fn Pursuit.note_sample(
   latch: Latch,
   drift: Drift,
   settings: Settings,
-) -> Stride? {
+) -> CatchUp? {
   point = try sample.point()
   previous = try replace(edit @last_seen, some(point))
-  if @course is some(course) and course.is_left(point, settings) { @course = none }
-  if @step.take() is some(step) and step.has_moved() and step.leads_to(point, settings) {
-    @join(step, point)
-  }
+  @renew_evidence(previous, point, settings)
 
-  edit course = try @course
-  if not course.is_followed {
-    // A fast target can take the gaze off the spot before it's clear that it's followed.
-    course.is_spent = latch.has_spot_at(gaze.steadied(previous, settings), settings)
-      or (course.is_spent and course.leads_to(point, settings))
-  }
-
-  course.judge(point, settings)
-
-  // An exact tracker shows at once that the gaze has stopped, before the guesses can.
-  has_followed =
-    course.is_followed and point != previous and course.has_moved_to(point, drift, settings)
-  stride = if has_followed { some(course.take_stride()) } else { none }
-  course.absorb(point, gaze.tracked_until(sample, settings), settings)
-  stride
+  edit evidence = try @evidence
+  evidence.inherit_spent(latch, gaze, previous, point, settings)
+  evidence.judge(point, settings)
+  catch_up = evidence.catch_up(previous, point, drift, settings)
+  evidence.absorb(point, gaze.tracked_until(sample, settings), settings)
+  catch_up
 }
 
 // A look that acts stays spent for as long as it follows its target.
 pub fn Pursuit.spend(edit self) {
-  if edit @course is some(course) { course.is_spent = true }
+  if edit @evidence is some(evidence) { evidence.is_spent = true }
 }
 
 // Whether the gaze has been on a moving target with another id, which has moved again since the
 // latest sample. That sample can't say where the user is looking now.
 pub fn Pursuit.is_behind_another(self, id: Str) -> Bool {
-  @step is some(step)
-    and step.has_moved()
-    and @course?.target.id == step.target.id
-    and step.target.id != id
+  @forecast is some(forecast)
+    and forecast.has_moved()
+    and @evidence?.if_following.target.id == forecast.target.id
+    and forecast.target.id != id
 }
 
-// Noise takes a look from one row of a list to the next, and their steps still add up.
-fn Pursuit.join(edit self, take step: Course, point: Point) {
-  @course = match @course {
-    none => step
-    some(course) if step.is_matched_by(point) => Course {
-      ..step,
-      is_followed: course.is_followed,
-      is_spent: course.is_spent,
-    }
-    some(course) => Course { ..course, target: step.target, margin: step.margin }
+// Drops the evidence if the gaze has gone elsewhere, and uses up the forecast from the previous
+// sample. If this one bears that out, the evidence is about its target from now on.
+fn Pursuit.renew_evidence(edit self, previous: Point, point: Point, settings: Settings) {
+  if @evidence is some(evidence) and evidence.is_left(point, settings) { @evidence = none }
+
+  forecast = @forecast.take() else return
+  if not (forecast.has_moved() and forecast.is_near(point, settings)) { return }
+  if edit @evidence is some(evidence) {
+    evidence.join(forecast, previous, point)
+  } else {
+    @evidence = Evidence { if_still: previous, if_following: forecast }
+  }
+}
+
+// A still gaze keeps its evidence, since the farther the target goes, the plainer it is that it's
+// still.
+fn Evidence.is_left(self, point: Point, settings: Settings) -> Bool {
+  not @if_following.is_near(point, settings)
+    and (@is_following or @if_still.distance_to(point) > settings.look_radius + settings.wander)
+}
+
+// A sample that has moved just as the target did starts both guesses afresh. Otherwise they're
+// kept, since noise takes a look from one row of a list to the next, and their moves still add up.
+fn Evidence.join(edit self, take forecast: Forecast, previous: Point, point: Point) {
+  if forecast.is_matched_by(point, previous) {
+    @if_still = previous
+    @if_following = forecast
+  } else {
+    @if_following.margin = forecast.margin
+    @if_following.target = forecast.target
+  }
+}
+
+// Until the look follows, this notes whether it's setting off from a spent spot. A fast target can
+// take it off that spot first, so it stays spent while it keeps up with the target.
+fn Evidence.inherit_spent(
+  edit self,
+  latch: Latch,
+  gaze: Gaze,
+  previous: Point,
+  point: Point,
+  settings: Settings,
+) {
+  if @is_following { return }
+  @is_spent = latch.has_spot_at(gaze.steadied(previous, settings), settings)
+    or (@is_spent and @if_following.is_near(point, settings))
+}
+
+// The nearer guess wins. But to start following, a sample has to match the target's move, or else
+// favor it by more than the tracker's jitter and a part of the lag.
+fn Evidence.judge(edit self, point: Point, settings: Settings) {
+  jitter = settings.look_radius / jitters_per_look_radius
+  is_plain = @is_following or @if_following.is_matched_by(point, @if_still)
+  doubt = if is_plain {
+    0.0
+  } else {
+    jitter + no_lag.distance_to(@if_following.lag) * doubt_per_lag
+  }
+
+  @is_following = @if_following.gaze.distance_to(point) + doubt <= @if_still.distance_to(point)
+}
+
+// Hands over the lag, if this sample has gone along with the target and is still on it.
+fn Evidence.catch_up(
+  edit self,
+  previous: Point,
+  point: Point,
+  drift: Drift,
+  settings: Settings,
+) -> CatchUp? {
+  // An exact tracker shows at once that the gaze has stopped, before the guesses can.
+  if not @is_following or point == previous { return none }
+  if not @if_following.has_moved_to(point, drift, settings) { return none }
+  shift = replace(edit @if_following.lag, no_lag)
+  CatchUp { target: @if_following.target, shift, is_spent: @is_spent }
+}
+
+// Draws both guesses toward the sample. The steadied gaze takes it too, which makes up some lag.
+fn Evidence.absorb(edit self, point: Point, tracked: Span, settings: Settings) {
+  weight = weight_of(tracked, memory)
+  @if_still = @if_still.toward(point, weight)
+  @if_following.gaze = @if_following.gaze.toward(point, weight)
+  if @if_following.has_moved() {
+    @if_following.lag = @if_following.lag.toward(no_lag, weight_of(tracked, settings.smoothing))
   }
 }
 
 // Returns false if the target has been laid out afresh. One that's gone stays where it last was.
-fn Course.note_layout(edit self, layout: [Target], drift: Drift) -> Bool {
+fn Forecast.note_layout(edit self, layout: [Target], drift: Drift) -> Bool {
   moved = layout.first_where(target => target.id == @target.id) else return true
   if moved.bounds != @target.bounds {
     if is_abrupt(@target.bounds.width(), moved.bounds.width())
@@ -135,8 +215,8 @@ fn Course.note_layout(edit self, layout: [Target], drift: Drift) -> Bool {
       return false
     }
 
-    shift = @target.bounds.shift_at(drift.correct(@if_following), moved.bounds)
-    @if_following = @if_following.plus(shift)
+    shift = @target.bounds.shift_at(drift.correct(@gaze), moved.bounds)
+    @gaze = @gaze.plus(shift)
     @lag = @lag.plus(shift)
   }
 
@@ -148,59 +228,33 @@ fn is_abrupt(side: F64, new_side: F64) -> Bool {
   max(side, new_side) > min(side, new_side) * largest_zoom
 }
 
-fn Course.has_moved(self) -> Bool { @lag != no_lag }
+fn Forecast.has_moved(self) -> Bool { @lag != no_lag }
 
-fn Course.leads_to(self, point: Point, settings: Settings) -> Bool {
-  @if_following.distance_to(point) <= settings.look_radius
+fn Forecast.is_near(self, point: Point, settings: Settings) -> Bool {
+  @gaze.distance_to(point) <= settings.look_radius
 }
 
-fn Course.has_moved_to(self, point: Point, drift: Drift, settings: Settings) -> Bool {
+fn Forecast.has_moved_to(self, point: Point, drift: Drift, settings: Settings) -> Bool {
   @has_moved()
-    and @leads_to(point, settings)
+    and @is_near(point, settings)
     and @target.bounds.distance_to(drift.correct(point)) < @margin
 }
 
-fn Course.is_matched_by(self, point: Point) -> Bool {
-  @if_following.distance_to(point) < @if_following.distance_to(@if_still) * tolerance
-}
-
-// A still gaze keeps its course, since the farther the target goes, the plainer it is that it's
-// still.
-fn Course.is_left(self, point: Point, settings: Settings) -> Bool {
-  not @leads_to(point, settings)
-    and (@is_followed or @if_still.distance_to(point) > settings.look_radius + settings.wander)
-}
-
-// To start following, a sample has to favor that by more than the tracker's jitter. It takes more
-// still if the lag is large, since a mistake would then throw a still gaze off its spot.
-fn Course.judge(edit self, point: Point, settings: Settings) {
-  jitter = settings.look_radius / 3.0
-  is_plain = @is_followed or @is_matched_by(point)
-  doubt = if is_plain { 0.0 } else { jitter + no_lag.distance_to(@lag) / 2.0 }
-  @is_followed = @if_following.distance_to(point) + doubt <= @if_still.distance_to(point)
-}
-
-fn Course.take_stride(edit self) -> Stride {
-  Stride { target: @target, lag: replace(edit @lag, no_lag), is_spent: @is_spent }
-}
-
-// The steadied gaze takes the sample too, which makes up some of any lag.
-fn Course.absorb(edit self, point: Point, tracked: Span, settings: Settings) {
-  @if_still = @if_still.toward(point, weight_of(tracked, memory))
-  @if_following = @if_following.toward(point, weight_of(tracked, memory))
-  if @lag != no_lag {
-    @lag = @lag.toward(no_lag, weight_of(tracked, settings.smoothing))
-  }
+// Whether the gaze has gone from the start to this point just as the target would have taken it.
+fn Forecast.is_matched_by(self, point: Point, start: Point) -> Bool {
+  @gaze.distance_to(point) < @gaze.distance_to(start) * tolerance
 }
 
 // Whether no target near the gaze has moved.
 pub spec fn Pursuit.is_idle(self) -> Bool {
-  @course is none and not (@step is some(step) and step.lag != no_lag)
+  @evidence is none and not (@forecast is some(forecast) and forecast.lag != no_lag)
 }
 
 // The same, even if this layout brings back a target that has gone since the latest sample.
 pub spec fn Pursuit.is_idle_in(self, layout: [Target]) -> Bool {
   @is_idle() and every target in layout {
-    if @step is some(step) and step.target.id == target.id { step.target.bounds == target.bounds }
+    if @forecast is some(forecast) and forecast.target.id == target.id {
+      forecast.target.bounds == target.bounds
+    }
   }
 }

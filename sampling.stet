@@ -13,9 +13,9 @@ fn Pointer.pursue(edit self, sample: Sample) {
   }
 
   point = sample.point() else return
-  stride = @pursuit.note_sample(sample, @gaze, @latch, @drift, @settings) else return
-  @gaze.carry(stride.lag)
-  @latch.carry(@gaze.steadied(point, @settings), stride.target, stride.is_spent)
+  catch_up = @pursuit.note_sample(sample, @gaze, @latch, @drift, @settings) else return
+  @gaze.carry(catch_up.shift)
+  @latch.carry(@gaze.steadied(point, @settings), catch_up.target, catch_up.is_spent)
 }
 
 // Charges what a steady look is on, and acts once a charge is full or a repeat is due.

@@ -269,6 +269,16 @@ test "a hit between a row's move and the next sample doesn't click its neighbor"
   expect scene.user.pointer.hit_switch() == [:click("b")]
 }
 
+test "a spent look stays spent if the tracker restarts while it follows" {
+  var scene = Scene(rows(60), Point(150.0, 60.0))
+  scene.stare(1s)
+  scene.follow(down(1.5), 1s)
+  scene.user.pointer.restart_tracking()
+  scene.follow(down(150.0), 10ms)
+  scene.follow(down(1.5), 2s)
+  expect scene.actions() is [:magnify(_)]
+}
+
 // Follows B for a second after its click, then another row, and then B again. Returns the click of
 // that other row.
 fn click_after_a_jump(jump: F64, speed: F64) -> (Duration, Action) {
