@@ -1,16 +1,14 @@
+import ./user { tile }
+
 fn aimed_at(targets: [Target], x: Int, y: Int) -> Text {
   candidates(targets, :pointing, Point(F64(x), F64(y)), Settings {})
     .map(target => target.id)
     .join(" ")
 }
 
-fn square(id: Str, x: Int, y: Int, side: Int) -> Target {
-  Target { id, bounds: Rect(F64(x), F64(y), F64(side), F64(side)) }
-}
-
 // a and b touch, and there's a gap of 40 between b and c.
 fn in_a_row(x: Int, y: Int) -> Text {
-  aimed_at([square("a", 0, 0, 100), square("b", 100, 0, 100), square("c", 240, 0, 100)], x, y)
+  aimed_at([tile("a", 0, 0), tile("b", 100, 0), tile("c", 240, 0)], x, y)
 }
 
 test in_a_row {
@@ -31,7 +29,7 @@ test in_a_row {
 }
 
 fn button_on_panel(x: Int, y: Int) -> Text {
-  aimed_at([square("panel", 0, 0, 500), square("button", 100, 100, 60)], x, y)
+  aimed_at([tile("panel", 0, 0, 500), tile("button", 100, 100, 60)], x, y)
 }
 
 test button_on_panel {
@@ -42,13 +40,13 @@ test button_on_panel {
 }
 
 test "a covered target is never a candidate" {
-  targets = [square("under", 0, 0, 50), square("over", 0, 0, each(50, 500))]
+  targets = [tile("under", 0, 0, 50), tile("over", 0, 0, each(50, 500))]
   expect aimed_at(targets, each(-20, 0, 25, 50, 70), 25) == "over"
 }
 
 test "from outside, a lower target is a rival only if it shows near the look" {
-  expect aimed_at([square("under", 0, 0, 100), square("over", 0, 30, 40)], -20, 50) == "under over"
-  expect aimed_at([square("under", 0, 0, 100), square("over", 0, 20, 60)], -20, 50) == "over"
+  expect aimed_at([tile("under", 0, 0), tile("over", 0, 30, 40)], -20, 50) == "under over"
+  expect aimed_at([tile("under", 0, 0), tile("over", 0, 20, 60)], -20, 50) == "over"
 }
 
 test "nothing is aimed at on an empty screen" { expect aimed_at([], 0, 0) == "" }
@@ -61,7 +59,7 @@ test "a target is singled out only if all that don't overlap it are clearly fart
 ) {
   var targets = List<Target>()
   for (x, y, side) in squares {
-    target = square("{targets.size}", x, y, side)
+    target = tile("{targets.size}", x, y, side)
     if targets.all(other => not other.bounds.clipped_to(target.bounds).has_area()) {
       targets.push(target)
     }

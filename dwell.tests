@@ -78,20 +78,20 @@ test "a ring doesn't wait out a faltering tracker for a glance to fire it" {
 
   expect user.rings() == "" and user.frame?.cursor == Point(500.0, 500.0)
   expect user.look(50, 50, 200ms) == []
-  expect user.next_action(50, 50, 1s) == ([:click("erase")], 61_530ms)
+  expect user.timed(50, 50, 1s) == [(61_530ms, :click("erase"))]
 }
 
 test "the longest blink costs no progress" {
   var user = User([tile("erase", 0, 0)])
   expect user.look(50, 50, 400ms) + user.blink(490ms) == []
-  expect user.next_action(50, 50, 1s) == ([:click("erase")], 1210ms)
+  expect user.timed(50, 50, 1s) == [(1210ms, :click("erase"))]
 }
 
 test "a lone sample doesn't make two blinks of a longer loss" {
   var user = User([tile("erase", 0, 0)])
   expect user.look(50, 50, 400ms) + user.blink(290ms) + user.look(50, 50, 10ms) == []
   expect user.blink(290ms) == [] and user.rings() == ""
-  expect user.next_action(50, 50, 1s) == ([:click("erase")], 1600ms)
+  expect user.timed(50, 50, 1s) == [(1600ms, :click("erase"))]
 }
 
 test "a glance away drains some of the progress" {
@@ -217,7 +217,7 @@ test "a live tip that comes and goes under a stare counts as a look away" {
   send = Target { id: "send", bounds: Rect(0.0, 0.0, 300.0, 60.0) }
   var user = User([send])
   expect user.timed(50, 30, 1s) + user.timed(150, 30, 1s) == [(710ms, :click("send"))]
-  user.pointer.set_targets([send, key("tip", 120, 60)])
+  user.pointer.set_targets([send, tile("tip", 120, 0, 60)])
   expect user.look(150, 30, 600ms) == []
   user.pointer.set_targets([send])
   expect user.timed(150, 30, 2s) == [(3200ms, :click("send"))]
@@ -247,9 +247,9 @@ test "a target that fired and then moved is remembered where it went" {
 }
 
 test "what takes the old place of a target that fired and moved is a new target" {
-  var user = User([key("a", 0, 300)])
+  var user = User([tile("a", 0, 0, 300)])
   expect user.look(50, 50, 1s) == [:click("a")]
-  user.pointer.set_targets([key("a", 500, 300), key("b", 0, 300)])
+  user.pointer.set_targets([tile("a", 500, 0, 300), tile("b", 0, 0, 300)])
   expect user.look(250, 250, 710ms) == [:click("b")]
 }
 
@@ -260,14 +260,10 @@ test "a head that turns slowly to the next target clicks that one too" {
   expect actions + user.look(150, 50, 1s) == [:click("a"), :click("b")]
 }
 
-fn key(id: Str, x: Int, side: Int) -> Target {
-  Target { id, bounds: Rect(F64(x), 0.0, F64(side), F64(side)) }
-}
-
 // Clicks at (30, y), glances this far to the right, and comes back. A glance settles in 110 ms.
 // A y of 30 is on the target's edge, which holds it, and 31 is just outside.
 fn clicks_again_after(y: Int, distance: Int, glance: Duration) -> Bool {
-  var user = User([key("a", 15, 30)])
+  var user = User([tile("a", 15, 0, 30)])
   expect user.look(30, y, 1s) == [:click("a")]
   expect user.look(30 + distance, y, glance) == []
   user.look(30, y, 3s) == [:click("a")]
@@ -291,7 +287,7 @@ test clicks_again_after {
 }
 
 test "a stare that slips onto the next key and back, however often, doesn't click again" {
-  var user = User([key("a", 0, 60), key("b", 60, 60)])
+  var user = User([tile("a", 0, 0, 60), tile("b", 60, 0, 60)])
   expect user.look(30, 30, 1s) == [:click("a")]
   for _ in 0..10 {
     expect user.look(75, 30, 410ms) == [] and user.rings() == "b 50"
@@ -301,14 +297,14 @@ test "a stare that slips onto the next key and back, however often, doesn't clic
 }
 
 test "moving on to the next key takes no longer than a first look, and frees the first key" {
-  var user = User([key("a", 0, 60), key("b", 60, 60)])
+  var user = User([tile("a", 0, 0, 60), tile("b", 60, 0, 60)])
   expect user.look(30, 30, 710ms) == [:click("a")]
   expect user.look(90, 30, 710ms) == [:click("b")]
   expect user.look(30, 30, 710ms) == [:click("a")]
 }
 
 test "slipping off a large target, far from where it was clicked, doesn't click it again" {
-  var user = User([key("page", 0, 600), key("b", 600, 100)])
+  var user = User([tile("page", 0, 0, 600), tile("b", 600, 0)])
   expect user.look(50, 50, 1s) == [:click("page")]
   for _ in 0..10 {
     expect user.look(570, 50, 1s) + user.look(630, 50, 400ms) == []
@@ -321,7 +317,7 @@ test "slipping off a large target, far from where it was clicked, doesn't click 
 test "a stare that slips away and back doesn't click what appeared under it" {
   var user = User([tile("next", 0, 0)])
   expect user.look(20, 20, 1s) == [:click("next")]
-  user.pointer.set_targets([key("erase", 0, 50)])
+  user.pointer.set_targets([tile("erase", 0, 0, 50)])
   for _ in 0..10 {
     expect user.look(20, 90, 400ms) + user.look(20, 20, 1s) == []
   }
@@ -330,32 +326,17 @@ test "a stare that slips away and back doesn't click what appeared under it" {
 test "the slips of a stare don't add up to a click on a large target that appeared under it" {
   var user = User([tile("next", 0, 0)])
   expect user.look(50, 50, 1s) == [:click("next")]
-  user.pointer.set_targets([key("erase", 0, 200)])
+  user.pointer.set_targets([tile("erase", 0, 0, 200)])
   for _ in 0..10 {
     expect user.look(95, 50, 250ms) + user.look(50, 50, 10s) == []
   }
 }
 
-// Looks until something happens, for at most this long. Returns the actions and their time.
-fn User.next_action(edit self, x: Int, y: Int, limit: Duration) -> (List<Action>, Duration) {
-  for _ in 0..limit / 10ms {
-    actions = @look(x, y, 10ms)
-    if not actions.is_empty() { return (actions, @now) }
-  }
-
-  ([], @now)
-}
-
-fn square(id: Str, corner: Int, side: Int) -> Target {
-  Target { id, bounds: Rect(F64(corner), F64(corner), F64(side), F64(side)) }
-}
-
 // Clicks Next at (150, 150), and goes on staring while a large Erase replaces it.
 fn staring_at_erase() -> User {
-  var user = User([square("next", 120, 60)])
-  expect user.next_action(150, 150, 1s) == ([:click("next")], 710ms)
-  expect user.look(150, 150, 290ms) == []
-  user.pointer.set_targets([square("erase", 0, 300)])
+  var user = User([tile("next", 120, 120, 60)])
+  expect user.timed(150, 150, 1s) == [(710ms, :click("next"))]
+  user.pointer.set_targets([tile("erase", 0, 0, 300)])
   user
 }
 
@@ -363,40 +344,40 @@ test "a target that appears under a stare is held until the gaze has clearly lef
   var user = staring_at_erase()
   expect user.look(200, 150, 5s) == [] and user.frame?.is_spent == true and user.rings() == ""
   expect user.look(150, 280, 200ms) == []
-  expect user.next_action(200, 150, 1s) == ([:click("erase")], 6820ms)
+  expect user.timed(200, 150, 1s) == [(6820ms, :click("erase"))]
 }
 
 test "a hold ends more than 80 pixels from the action, even within the target" {
   var near = staring_at_erase(), far = staring_at_erase()
   expect near.look(230, 150, 5s) == []
-  expect far.next_action(231, 150, 5s) == ([:click("erase")], 1710ms)
+  expect far.timed(231, 150, 5s) == [(1710ms, :click("erase"))]
 }
 
 test "a menu item that opens beside its button isn't held" {
-  menu = square("menu", 120, 60)
+  menu = tile("menu", 120, 120, 60)
   var user = User([menu])
   expect user.look(150, 150, 1s) == [:click("menu")]
   user.pointer.set_targets([menu, Target { id: "item", bounds: Rect(180.0, 120.0, 200.0, 60.0) }])
-  expect user.next_action(210, 150, 1s) == ([:click("item")], 1710ms)
+  expect user.timed(210, 150, 1s) == [(1710ms, :click("item"))]
 }
 
 test "an item that was just picked up isn't dropped in the zone around it" {
   var user = User([
-    Target { ..square("board", 0, 600), role: :drop_zone },
-    Target { ..square("pin", 135, 30), role: :draggable },
+    Target { ..tile("board", 0, 0, 600), role: :drop_zone },
+    Target { ..tile("pin", 135, 135, 30), role: :draggable },
   ])
 
   expect user.look(150, 150, 1s) == [:pick_up("pin")]
   expect user.look(210, 150, 5s) + user.look(400, 150, 200ms) == []
   drop = Drop { item: "pin", zone: "board", at: Point(210.0, 150.0) }
-  expect user.next_action(210, 150, 1s) == ([:drop(drop)], 6910ms)
+  expect user.timed(210, 150, 1s) == [(6910ms, :drop(drop))]
 }
 
 test "the page that was already under a clicked button is held" {
-  var user = User([square("page", 0, 600), square("ok", 120, 60)])
+  var user = User([tile("page", 0, 0, 600), tile("ok", 120, 120, 60)])
   expect user.look(150, 150, 1s) == [:click("ok")]
   expect user.look(210, 150, 5s) == []
-  expect user.next_action(400, 150, 1s) == ([:click("page")], 6710ms)
+  expect user.timed(400, 150, 1s) == [(6710ms, :click("page"))]
 }
 
 // Whether a target with these edges is held, for a look this far from a click at (150, 150).
@@ -422,7 +403,7 @@ test "a target is only held while it lies under the action" {
   beside = Target { id: "erase", bounds: Rect(180.0, 0.0, 300.0, 300.0) }
   user.pointer.set_targets([beside])
   expect user.look(210, 150, 700ms) == [] and user.rings() == "erase 98"
-  user.pointer.set_targets([square("erase", 0, 300)])
+  user.pointer.set_targets([tile("erase", 0, 0, 300)])
   expect user.look(210, 150, 5s) == [] and user.rings() == ""
   user.pointer.set_targets([beside])
   expect user.look(210, 150, 1s) == [:click("erase")]
@@ -455,27 +436,28 @@ test "the next action replaces a hold with its own" {
 test "asking for magnification holds what appears under it" {
   var user = User([tile("a", 0, 0), tile("b", 100, 0)])
   expect user.look(100, 50, 1s) is [:magnify(_)]
-  user.pointer.set_targets([square("a", 0, 300)])
+  user.pointer.set_targets([tile("a", 0, 0, 300)])
   expect user.look(160, 50, 5s) == []
   expect user.look(210, 50, 710ms) == [:click("a")]
 }
 
 test "a look between a held target and another still asks for magnification" {
   var user = staring_at_erase()
-  user.pointer.set_targets([square("erase", 0, 210), tile("other", 210, 100)])
-  (actions, at) = user.next_action(210, 150, 5s)
-  expect actions is [:magnify(request)] and request.between == ["erase", "other"] and at == 1710ms
+  user.pointer.set_targets([tile("erase", 0, 0, 210), tile("other", 210, 100)])
+  expect user.timed(210, 150, 5s) is [(at, :magnify(request))]
+    and at == 1710ms
+    and request.between == ["erase", "other"]
 }
 
 test "a look at a held target counts as a look away from the one that fired" {
-  var user = User([square("page", 0, 600), square("ok", 120, 60)])
+  var user = User([tile("page", 0, 0, 600), tile("ok", 120, 120, 60)])
   expect user.look(150, 150, 1s) + user.look(210, 150, 1s) == [:click("ok")]
   expect user.look(255, 150, 110ms) + user.look(150, 150, 710ms) == [:click("ok")]
 }
 
 // Clicks one of two touching buttons, and then stares at the center of the other.
 fn clicks_the_next_button(side: Int, look_radius: Distance) -> Bool {
-  var user = User([key("a", 0, side), key("b", side, side)], Settings { look_radius })
+  var user = User([tile("a", 0, 0, side), tile("b", side, 0, side)], Settings { look_radius })
   expect user.look(side / 2, side / 2, 1s) == [:click("a")]
   actions = user.look(side + side / 2, side / 2, 5s)
   expect user.frame?.is_spent == true and (actions == [] or actions == [:click("b")])
@@ -491,7 +473,7 @@ test clicks_the_next_button {
 }
 
 test "a button that's too near the last click can be clicked after a glance away" {
-  var user = User([key("a", 0, 30), key("b", 30, 30)])
+  var user = User([tile("a", 0, 0, 30), tile("b", 30, 0, 30)])
   expect user.look(15, 15, 1s) + user.look(45, 15, 5s) == [:click("a")]
   expect user.rings() == ""
   expect user.look(15, 100, 110ms) + user.look(45, 15, 710ms) == [:click("b")]
@@ -505,14 +487,14 @@ test "a look between the target that fired and its neighbor does nothing until t
 }
 
 test "a small button on a page that was clicked can still be magnified" {
-  var user = User([key("page", 0, 1000), key("close", 900, 18)])
+  var user = User([tile("page", 0, 0, 1000), tile("close", 900, 0, 18)])
   expect user.look(100, 100, 1s) + user.look(500, 900, 5s) == [:click("page")]
   expect user.look(909, 9, 710ms) is [:magnify(request)] and request.between == ["page", "close"]
 }
 
 // Clicks a page this far to the left of its small button, and then stares at that button.
 fn magnifies_from(distance: Int) -> Bool {
-  var user = User([key("page", 0, 1000), key("close", 900, 18)])
+  var user = User([tile("page", 0, 0, 1000), tile("close", 900, 0, 18)])
   expect user.look(909 - distance, 9, 1s) == [:click("page")]
   user.look(909, 9, 5s) is [:magnify(_)]
 }
@@ -523,7 +505,7 @@ test magnifies_from {
 }
 
 test "passing over a small button doesn't let the page under it be clicked again" {
-  var user = User([key("page", 0, 1000), key("close", 900, 18)])
+  var user = User([tile("page", 0, 0, 1000), tile("close", 900, 0, 18)])
   expect user.look(100, 100, 1s) + user.look(909, 9, 600ms) + user.look(100, 100, 5s)
     == [:click("page")]
 }
@@ -783,8 +765,8 @@ test "a drag ignores buttons and other items, and outlasts a loss of tracking" {
 
 test "in a drag, a button doesn't shield the zone under it" {
   var user = User([
-    Target { ..key("pin", 0, 60), role: :draggable },
-    Target { ..key("trash", 300, 300), role: :drop_zone },
+    Target { ..tile("pin", 0, 0, 60), role: :draggable },
+    Target { ..tile("trash", 300, 0, 300), role: :drop_zone },
     tile("help", 400, 100),
   ])
 
@@ -904,7 +886,7 @@ test "a long row only teaches the offset across it" {
 }
 
 test "choosing the lowest of a fan of cards doesn't spoil a perfect tracker's aim" {
-  var user = User([key("low", 0, 140), key("middle", 50, 140), key("top", 100, 140)])
+  var user = User([tile("low", 0, 0, 140), tile("middle", 50, 0, 140), tile("top", 100, 0, 140)])
   for _ in 0..5 {
     expect user.look(900, 900, 200ms) + user.look(25, 70, 1s) == [:click("low")]
     expect user.pointer.confirm("low")
@@ -951,7 +933,7 @@ test "a perfect tracker stays accurate, however much of the chosen target shows"
     :bottom => (Rect(0.0, -shift, 140.0, 140.0), Point(70.0, 140.0 - middle))
   }
 
-  layout: List<Target> = [key("card", 0, 140), Target { id: "cover", bounds: cover }]
+  layout: List<Target> = [tile("card", 0, 0, 140), Target { id: "cover", bounds: cover }]
   var user = User(layout, Settings { learning_rate: 1.0 })
   expect user.hold(aim, 1s) == [:click("card")] and user.pointer.confirm("card")
   expect user.pointer.offset().distance_to(Point(0.0, 0.0)) <= 5.0
@@ -1022,17 +1004,17 @@ test "a drop lands at the corrected cursor" {
 
 test "a corrected look that's still within reach of a vanished target hasn't left it" {
   var user = corrected()
-  user.pointer.set_targets([key("a", 0, 300)])
+  user.pointer.set_targets([tile("a", 0, 0, 300)])
   expect user.look(200, 150, 1s) == [:click("a")]
   user.pointer.set_targets([])
   expect user.look(-60, 150, 1s) == []
-  user.pointer.set_targets([key("a", 0, 300)])
+  user.pointer.set_targets([tile("a", 0, 0, 300)])
   expect user.look(-60, 150, 2s) == []
 }
 
 test "a hold is on what lay under the corrected cursor, and outlasts the correction" {
   var user = corrected()
-  user.pointer.set_targets([square("next", 120, 60)])
+  user.pointer.set_targets([tile("next", 120, 120, 60)])
   expect user.look(120, 170, 1s) == [:click("next")]
   user.pointer.set_targets([Target { id: "erase", bounds: Rect(140.0, 0.0, 300.0, 160.0) }])
   expect user.look(200, 170, 3s) == []

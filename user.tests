@@ -1,4 +1,4 @@
-// A simulated user with a tracker that reports every 10 ms.
+// A simulated user with a tracker that reports every 10 ms, and the targets that tests share.
 import ./dwell { Action, Frame, Point, Pointer, Rect, Sample, Settings, Target }
 
 pub data User { pointer: Pointer, now: Duration = 0s, frame: Frame? = none }
@@ -61,7 +61,11 @@ pub fn User.rings(self) -> Text {
     .join(", ")
 }
 
-// A target that's 100 wide and high.
-pub fn tile(id: Str, x: Int, y: Int) -> Target {
-  Target { id, bounds: Rect(F64(x), F64(y), 100.0, 100.0) }
+// A square button.
+pub fn tile(id: Str, x: Int, y: Int, side: Int = 100) -> Target {
+  Target { id, bounds: Rect(F64(x), F64(y), F64(side), F64(side)) }
 }
+
+pub const down = Target { ..tile("down", 0, 0), role: :repeater }
+pub const pin = Target { ..tile("pin", 300, 300, 60), role: :draggable }
+pub const tray = Target { ..tile("tray", 600, 300), role: :drop_zone }

@@ -359,7 +359,7 @@ test "a row is followed by the corrected gaze, and confirming it leaves a right 
 
 // Picks up Pin, and follows a tray for 2 s. Returns the time and the place of the drop.
 fn drop_on_a_moving_tray(speed: F64) -> (Duration, Point) {
-  pin = Target { id: "pin", bounds: Rect(0.0, 0.0, 60.0, 60.0), role: :draggable }
+  pin = Target { ..tile("pin", 0, 0, 60), role: :draggable }
   tray = Target { ..tile("tray", 300, 0), role: :drop_zone }
   var user = User([pin, tray])
   expect user.timed(30, 30, 1s) == [(710ms, :pick_up("pin"))]

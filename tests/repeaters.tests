@@ -1,11 +1,8 @@
 // Presses repeaters with a steady gaze, and checks just when each action comes.
 import dwell { Action, Drop, Point, Rect, Ring, Role, Sample, Settings, Target }
-import ../user { Timeline, User, tile }
+import ../user { Timeline, User, down, pin, tile, tray }
 
-const down = Target { ..tile("down", 0, 0), role: :repeater }
 const stop = Target { ..tile("stop", 100, 0), dwell: 200ms }
-const pin = Target { id: "pin", bounds: Rect(300.0, 300.0, 60.0, 60.0), role: :draggable }
-const tray = Target { ..tile("tray", 600, 300), role: :drop_zone }
 
 // Has looked at Down for a second, of which 290 ms came after the press.
 fn pressing(layout: List<Target> = [down], settings: Settings = Settings {}) -> User {

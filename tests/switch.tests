@@ -1,12 +1,9 @@
 // Hits the switch with a gaze that has no jitter, and checks what that does and what follows it.
 import dwell { Action, Drop, Point, Rect, Target }
-import ../user { User, tile }
+import ../user { User, down, pin, tile, tray }
 
 const play = tile("play", 0, 0)
-const down = Target { ..tile("down", 0, 0), role: :repeater }
 const stop = tile("stop", 100, 0)
-const pin = Target { id: "pin", bounds: Rect(300.0, 300.0, 60.0, 60.0), role: :draggable }
-const tray = Target { ..tile("tray", 600, 300), role: :drop_zone }
 const resume = Target { ..tile("resume", 0, 0), role: :wake }
 
 // Looks long enough to settle, and hits the switch.
@@ -179,7 +176,7 @@ test "a drop lands by the offset at the call, and teaches from the uncorrected g
   expect user.pointer.confirm("tray") and user.pointer.offset() == Point(0.0, -3.0)
 }
 
-const erase = Target { id: "erase", bounds: Rect(0.0, 0.0, 300.0, 300.0) }
+const erase = tile("erase", 0, 0, 300)
 
 // Has clicked Play at its edge, and is looking 60 pixels to the right of that.
 fn beside_a_click() -> User {
@@ -217,8 +214,8 @@ test "a look that was spent can fire what has replaced the held target" {
   expect user.pointer.hit_switch() == [:click("stop")]
 }
 
-const delete = Target { id: "delete", bounds: Rect(0.0, 0.0, 24.0, 24.0) }
-const save = Target { id: "save", bounds: Rect(40.0, 0.0, 24.0, 24.0) }
+const delete = tile("delete", 0, 0, 24)
+const save = tile("save", 40, 0, 24)
 
 test "a hit that comes too early doesn't click the button that was just left" {
   var user = User([delete, save])
