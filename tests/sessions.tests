@@ -91,26 +91,19 @@ fn Session.look(edit self, column: Cell, row: Cell, tenths: Tenths) {
   for _ in 0..tenths * 5 {
     x = F64(column) * 60.0 + (@rng.float() - 0.5) * 28.0
     y = F64(row) * 60.0 + (@rng.float() - 0.5) * 28.0
-    @report(Point(x, y))
+    _ = @report(Point(x, y))
   }
 }
 
-fn Session.fixate(edit self, point: Point, tenths: Tenths) {
-  for _ in 0..tenths * 5 { @report(point) }
-}
-
-// Holds perfectly still for two seconds, and returns the actions.
-fn Session.stare(edit self, point: Point) -> List<Action> {
+// Holds perfectly still, and returns the actions.
+fn Session.stare(edit self, point: Point, tenths: Tenths = 20) -> List<Action> {
   var actions = List<Action>()
-  for _ in 0..100 {
-    @now += 20ms
-    actions += @pointer.feed(Sample { at: @now, position: point }).actions
-  }
-
+  for _ in 0..tenths * 5 { actions += @report(point) }
   actions
 }
 
-fn Session.report(edit self, position: Point?) {
+// Every sample goes through here, to have its frame checked. Returns the actions.
+fn Session.report(edit self, position: Point?) -> List<Action> {
   @now += 20ms
   if @was_seen and position is not none { @seen_since_action += 20ms }
   @was_seen = position is not none
@@ -129,6 +122,7 @@ fn Session.report(edit self, position: Point?) {
 
   @note_place(frame, by_dwell)
   @carry_out(frame.actions)
+  frame.actions
 }
 
 // Any hit that acts has to come in a steady look, at a target within reach that isn't held.
@@ -207,7 +201,7 @@ fn Session.carry_out(edit self, actions: [Action]) {
 
 fn Session.undergo(edit self, event: Event) {
   match event {
-    :lose(tenths) => for _ in 0..tenths * 5 { @report(none) }
+    :lose(tenths) => for _ in 0..tenths * 5 { _ = @report(none) }
     :fall_silent(tenths) => {
       @now += tenths * 100ms
       @was_seen = false
@@ -330,9 +324,9 @@ test "after any action, what lies under it waits until the gaze has clearly left
   slips: List<(Slip, Slip, Tenths, List<Event>)>,
 ) {
   var session = Session(0)
-  session.fixate(Point(0.0, 0.0), 20)
+  _ = session.stare(Point(0.0, 0.0))
   for (column, row) in opening {
-    session.fixate(Point(F64(column) * 60.0, F64(row) * 60.0), 20)
+    _ = session.stare(Point(F64(column) * 60.0, F64(row) * 60.0))
   }
 
   // The opening may have ended with a look elsewhere, which leaves nothing to wait for.
@@ -340,7 +334,7 @@ test "after any action, what lies under it waits until the gaze has clearly left
   opened = session.activations
   for (across, down, tenths, events) in slips {
     session.pointer.set_targets(pages(top))
-    session.fixate(Point(spot.x + F64(across), spot.y + F64(down)), tenths)
+    _ = session.stare(Point(spot.x + F64(across), spot.y + F64(down)), tenths)
     for event in events {
       // Like each look, a hit has to meet the pile, since another layout may have more to offer.
       if event is :hit_switch { session.pointer.set_targets(pages(top)) }
@@ -350,15 +344,15 @@ test "after any action, what lies under it waits until the gaze has clearly left
 
   expect session.activations == opened
   session.pointer.set_targets(pages(top))
-  session.fixate(Point(spot.x + 200.0, spot.y), 20)
+  _ = session.stare(Point(spot.x + 200.0, spot.y))
   expect session.activations == opened + 1
 }
 
 test "after a whole dwell off the spot, a hit between held targets magnifies, as a dwell would" {
   var session = Session(0)
-  session.fixate(Point(0.0, 0.0), 20)
+  _ = session.stare(Point(0.0, 0.0))
   session.pointer.set_targets(pages(:draggable))
-  for (y, tenths) in [(41.0, 3), (40.0, 5), (0.0, 2)] { session.fixate(Point(0.0, y), tenths) }
+  for (y, tenths) in [(41.0, 3), (40.0, 5), (0.0, 2)] { _ = session.stare(Point(0.0, y), tenths) }
   session.undergo(:lay_out([(0, 0, :draggable), (0, 1, :rest)]))
   expect session.full_dwell() is [:magnify(_)] and session.pointer.hit_switch() is [:magnify(_)]
 }
