@@ -1,7 +1,4 @@
-import ./user { User, tile }
-
-// With the default settings, a look takes 110 ms of samples to settle, and 600 ms more to click.
-fn two_buttons() -> User { User([tile("a", 0, 0), tile("b", 300, 0)]) }
+import ./user { User, card_dropped_at, carrying_the_card, desk, tile, two_buttons }
 
 test "a steady look fills a ring and then clicks" {
   var user = two_buttons()
@@ -22,76 +19,6 @@ test "a target can have its own dwell" {
   var user = User([Target { ..tile("erase", 0, 0), dwell: 2s }])
   expect user.look(50, 50, 2100ms) == []
   expect user.look(50, 50, 10ms) == [:click("erase")]
-}
-
-test "a blink keeps the progress and adds nothing to it" {
-  var user = two_buttons()
-  _ = user.look(50, 50, 410ms)
-  expect user.blink(400ms) == [] and user.rings() == "a 50"
-  expect user.look(50, 50, 300ms) == []
-  expect user.look(50, 50, 10ms) == [:click("a")]
-}
-
-test "a blink keeps the progress even if it ends with a stray sample" {
-  var user = two_buttons()
-  expect user.look(50, 50, 410ms) + user.blink(490ms) + user.look(50, 300, 10ms) == []
-  expect user.look(50, 50, 10ms) + user.blink(490ms) == [] and user.rings() == "a 50"
-}
-
-test "a long loss starts the dwell again" {
-  var user = two_buttons()
-  _ = user.look(50, 50, 700ms)
-  if each(true, false) { expect user.blink(2s) == [] } else { user.now += 2s }
-  expect user.look(50, 50, 700ms) == []
-  expect user.look(50, 50, 10ms) == [:click("a")]
-}
-
-test "a silence from the tracker doesn't count" {
-  var user = two_buttons()
-  _ = user.look(50, 50, 410ms)
-  for silence in 0..20 {
-    user.now += 300ms
-    expect user.look(50, 50, 10ms) == [] and user.frame?.motion == :steady
-    expect user.rings() == if silence == 0 { "a 50" } else { "" }
-  }
-}
-
-test "a tracker that slows down doesn't leave the cursor and a full ring on the last look" {
-  var user = two_buttons()
-  _ = user.look(50, 50, 700ms)
-  for _ in 0..450 {
-    user.now += 123ms
-    expect user.look(350, 50, 10ms) == []
-  }
-
-  expect user.frame?.cursor == Point(350.0, 50.0) and user.rings() == ""
-  expect user.look(50, 50, 600ms) == []
-}
-
-test "a ring doesn't wait out a faltering tracker for a glance to fire it" {
-  var user = User([tile("erase", 0, 0)])
-  expect user.look(50, 50, 700ms) + user.look(500, 500, 120ms) == []
-  for _ in 0..400 {
-    user.now += 140ms
-    expect user.look(500, 500, 10ms) == []
-  }
-
-  expect user.rings() == "" and user.frame?.cursor == Point(500.0, 500.0)
-  expect user.look(50, 50, 200ms) == []
-  expect user.timed(50, 50, 1s) == [(61_530ms, :click("erase"))]
-}
-
-test "the longest blink costs no progress" {
-  var user = User([tile("erase", 0, 0)])
-  expect user.look(50, 50, 400ms) + user.blink(490ms) == []
-  expect user.timed(50, 50, 1s) == [(1210ms, :click("erase"))]
-}
-
-test "a lone sample doesn't make two blinks of a longer loss" {
-  var user = User([tile("erase", 0, 0)])
-  expect user.look(50, 50, 400ms) + user.blink(290ms) + user.look(50, 50, 10ms) == []
-  expect user.blink(290ms) == [] and user.rings() == ""
-  expect user.timed(50, 50, 1s) == [(1600ms, :click("erase"))]
 }
 
 test "a glance away drains some of the progress" {
@@ -653,128 +580,6 @@ test "the user can come back to where they clicked, for something new" {
   expect user.look(50, 50, 1s) == [:click("popup")]
 }
 
-fn desk() -> User {
-  User([
-    Target { id: "canvas", bounds: Rect(0.0, 0.0, 800.0, 600.0), role: :drop_zone },
-    Target { ..tile("card", 0, 0), role: :draggable },
-    Target { ..tile("other card", 1000, 0), role: :draggable },
-    tile("a", 1000, 200),
-    Target { ..tile("rest", 1000, 400), role: :rest },
-  ])
-}
-
-fn carrying_the_card() -> User {
-  var user = desk()
-  expect user.look(400, 300, 2s) == []
-  expect user.look(50, 50, 5s) == [:pick_up("card")] and user.pointer.mode == :dragging("card")
-  user
-}
-
-fn card_dropped_at(x: F64, y: F64) -> List<Action> {
-  [:drop(Drop { item: "card", zone: "canvas", at: Point(x, y) })]
-}
-
-test "one dwell picks up, and a second drops" {
-  var user = carrying_the_card()
-  expect user.look(400, 300, 5s) == card_dropped_at(400.0, 300.0)
-  expect user.pointer.mode == :pointing
-}
-
-test "a drop takes no longer if the layout is set on every frame" {
-  var user = carrying_the_card(), actions = List<Action>()
-  for _ in 0..71 {
-    user.pointer.set_targets(desk().pointer.targets)
-    actions += user.look(400, 300, 10ms)
-  }
-
-  expect actions == card_dropped_at(400.0, 300.0)
-}
-
-test "a blink keeps the progress toward a drop" {
-  var user = carrying_the_card()
-  expect user.look(400, 300, 410ms) + user.blink(400ms) + user.look(400, 300, 300ms) == []
-  expect user.look(400, 300, 10ms) == card_dropped_at(400.0, 300.0)
-}
-
-// Gaps on both sides of the longest that counts as tracked, and of the longest blink.
-type Gap = Int where 0 <= it <= 600
-type Report = lost | on_target | elsewhere
-
-test "progress lasts through exactly a blink without tracked time, whatever samples come" (
-  purpose: Purpose,
-  is_dragging: Bool,
-  has_moved_on: Bool,
-  reports: List<(Gap, Report)>,
-) {
-  var user = if is_dragging { carrying_the_card() } else { User([]) }
-  role: Role = if is_dragging { :drop_zone } else { :button }
-  var layout: List<Target> = [Target { ..tile("a", 300, 0), role }]
-  if purpose is :magnify { layout.push(Target { ..tile("b", 400, 0), role }) }
-  user.pointer.set_targets(layout)
-  expect user.look(400, 50, 600ms) == []
-
-  // In a drag, a look elsewhere starts the dwell again, which would leave no progress to watch.
-  if has_moved_on and not is_dragging { expect user.look(900, 900, 120ms) == [] }
-  expect user.rings() != ""
-
-  var last_tracked = user.now, was_seen = true
-  for (gap, report) in reports {
-    position = match report {
-      :lost => none
-      :on_target => some(Point(400.0, 50.0))
-      :elsewhere => some(Point(900.0, 900.0))
-    }
-
-    before = user.rings()
-    user.now += gap * 1ms
-    user.frame = user.pointer.feed(Sample { at: user.now, position })
-    if was_seen and report is not :lost and 0 < gap <= 100 {
-      last_tracked = user.now
-    } else {
-      expect user.rings() == if user.now - last_tracked > 500ms { "" } else { before }
-    }
-
-    was_seen = report is not :lost
-  }
-}
-
-test "a drop just outside its zone lands inside it" {
-  var user = carrying_the_card()
-  expect user.look(820, 300, 1s) == card_dropped_at(800.0, 300.0)
-}
-
-test "searching a zone for a place doesn't drop" {
-  var user = carrying_the_card()
-  for step in 0..6 { expect user.look(200 + step * 100, 300, 500ms) == [] }
-  for x in reverse 130..630 { expect user.look(x, 300, 10ms) == [] }
-  expect user.look(500, 100, 1s) == card_dropped_at(500.0, 100.0)
-}
-
-test "two glances near where the last drag ended don't add up to a drop" {
-  var user = carrying_the_card()
-  expect user.look(400, 300, 1s) == card_dropped_at(400.0, 300.0)
-  expect user.look(50, 50, 1s) == [:pick_up("card")]
-  expect user.look(361, 300, 600ms) + user.look(439, 300, 250ms) == []
-}
-
-test "a drag ignores buttons and other items, and outlasts a loss of tracking" {
-  var user = carrying_the_card()
-  expect user.look(1050, 50, 2s) + user.look(1050, 250, 2s) + user.blink(10s) == []
-  expect user.look(400, 300, 1s) == card_dropped_at(400.0, 300.0)
-}
-
-test "in a drag, a button doesn't shield the zone under it" {
-  var user = User([
-    Target { ..tile("pin", 0, 0, 60), role: :draggable },
-    Target { ..tile("trash", 300, 0, 300), role: :drop_zone },
-    tile("help", 400, 100),
-  ])
-
-  expect user.timed(30, 30, 1s) == [(710ms, :pick_up("pin"))]
-  drop = Drop { item: "pin", zone: "trash", at: Point(450.0, 150.0) }
-  expect user.timed(450, 150, 1s) == [(1710ms, :drop(drop))]
-}
-
 test "lone samples end neither a drag, nor rest mode, nor a hold" {
   var user = carrying_the_card()
   if each(true, false) { _ = user.pointer.rest() }
@@ -785,33 +590,6 @@ test "lone samples end neither a drag, nor rest mode, nor a hold" {
   }
 
   expect (user.pointer.mode, user.pointer.latch) == before
-}
-
-test "a dropped item isn't picked up again until the user has looked away" {
-  var user = carrying_the_card()
-  _ = user.look(400, 300, 1s)
-  user.pointer.set_targets([Target { ..tile("card", 350, 250), role: :draggable }])
-  expect user.look(400, 300, 3s) + user.look(700, 500, 200ms) == []
-  expect user.look(400, 300, 1s) == [:pick_up("card")]
-}
-
-test "coming back to the item puts it back" {
-  var user = carrying_the_card()
-  expect user.look(400, 300, 300ms) + user.look(50, 50, 5s) == [:cancel_drag("card")]
-  expect user.pointer.mode == :pointing
-}
-
-test "resting puts the item back first" {
-  var user = carrying_the_card()
-  actions = if each(true, false) { user.look(1050, 450, 1s) } else { user.pointer.rest() }
-  expect actions == [:cancel_drag("card"), :rest] and user.pointer.mode == :resting
-}
-
-test "the caller can cancel a drag, even if the item has left the layout" {
-  var user = carrying_the_card()
-  user.pointer.set_targets([])
-  expect user.pointer.wake() == []
-  expect user.pointer.cancel_drag() == [:cancel_drag("card")] and user.pointer.cancel_drag() == []
 }
 
 test "an item is dropped on one of two zones through the magnifier" {

@@ -1,5 +1,6 @@
 // A simulated user with a tracker that reports every 10 ms, and the targets that tests share.
-import ./dwell { Action, Frame, Point, Pointer, Rect, Sample, Settings, Target }
+// With the default settings, a look takes 110 ms of samples to settle, and 600 ms more to click.
+import ./dwell { Action, Drop, Frame, Point, Pointer, Rect, Sample, Settings, Target }
 
 pub data User { pointer: Pointer, now: Duration = 0s, frame: Frame? = none }
 
@@ -69,3 +70,26 @@ pub fn tile(id: Str, x: Int, y: Int, side: Int = 100) -> Target {
 pub const down = Target { ..tile("down", 0, 0), role: :repeater }
 pub const pin = Target { ..tile("pin", 300, 300, 60), role: :draggable }
 pub const tray = Target { ..tile("tray", 600, 300), role: :drop_zone }
+
+pub fn two_buttons() -> User { User([tile("a", 0, 0), tile("b", 300, 0)]) }
+
+pub fn desk() -> User {
+  User([
+    Target { id: "canvas", bounds: Rect(0.0, 0.0, 800.0, 600.0), role: :drop_zone },
+    Target { ..tile("card", 0, 0), role: :draggable },
+    Target { ..tile("other card", 1000, 0), role: :draggable },
+    tile("a", 1000, 200),
+    Target { ..tile("rest", 1000, 400), role: :rest },
+  ])
+}
+
+pub fn carrying_the_card() -> User {
+  var user = desk()
+  expect user.look(400, 300, 2s) == []
+  expect user.look(50, 50, 5s) == [:pick_up("card")] and user.pointer.mode == :dragging("card")
+  user
+}
+
+pub fn card_dropped_at(x: F64, y: F64) -> List<Action> {
+  [:drop(Drop { item: "card", zone: "canvas", at: Point(x, y) })]
+}
