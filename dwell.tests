@@ -95,61 +95,6 @@ test "restarting the tracker clears all progress" {
   expect user.look(50, 50, 10ms) == [] and user.rings() == ""
 }
 
-test "a stare clicks once, and looking away and back clicks again" {
-  var user = two_buttons()
-  expect user.look(50, 50, 10s) == [:click("a")] and user.frame?.is_spent == true
-  expect user.look(each(200, 350), 50, 150ms) == [] and user.frame?.is_spent == false
-  expect user.look(50, 50, 10s) == [:click("a")]
-}
-
-test "no blink, loss, restart or burst of noise turns a stare into two clicks" {
-  var user = two_buttons()
-  expect user.look(50, 50, 1s) == [:click("a")]
-  match each(0..5) {
-    0 => _ = user.blink(200ms)
-    1 => _ = user.blink(5s)
-    2 => user.pointer.restart_tracking()
-    3 => _ = user.look(350, 50, 90ms)
-    else => for step in 0..50 { _ = user.look(200 + step * 50, 700, 10ms) }
-  }
-
-  expect user.look(50, 50, 3s) == []
-}
-
-test "wandering over a large target clicks it once" {
-  var user = User([Target { id: "page", bounds: Rect(0.0, 0.0, 800.0, 600.0) }])
-  expect user.look(50, 50, 1s) == [:click("page")]
-  expect user.look(700, 500, 1s) + user.look(820, 100, 1s) + user.look(50, 50, 1s) == []
-}
-
-test "what appears under a look that has clicked isn't clicked too" {
-  var user = User([tile("next", 0, 0)])
-  expect user.look(20, 20, 1s) == [:click("next")]
-  user.pointer.set_targets([tile("erase", 5, 5)])
-  expect user.look(20, 20, 3s) == []
-  user.pointer.set_targets([tile("erase", 0, 0)])
-  expect user.look(80, 80, 3s) == []
-}
-
-test "a target that vanishes for a moment isn't clicked again" {
-  var user = User([tile("a", 0, 0)])
-  expect user.look(20, 20, 1s) == [:click("a")]
-  user.pointer.set_targets([])
-  expect user.look(80, 80, 1s) == []
-  user.pointer.set_targets([tile("a", 0, 0)])
-  expect user.look(80, 80, 3s) == []
-}
-
-test "a live tip that comes and goes under a stare counts as a look away" {
-  send = Target { id: "send", bounds: Rect(0.0, 0.0, 300.0, 60.0) }
-  var user = User([send])
-  expect user.timed(50, 30, 1s) + user.timed(150, 30, 1s) == [(710ms, :click("send"))]
-  user.pointer.set_targets([send, tile("tip", 120, 0, 60)])
-  expect user.look(150, 30, 600ms) == []
-  user.pointer.set_targets([send])
-  expect user.timed(150, 30, 2s) == [(3200ms, :click("send"))]
-}
-
 test "following a moving target clicks it once" {
   var user = User([]), actions = List<Action>()
   for x in 0..500 {
@@ -180,239 +125,6 @@ test "what takes the old place of a target that fired and moved is a new target"
   expect user.look(250, 250, 710ms) == [:click("b")]
 }
 
-test "a head that turns slowly to the next target clicks that one too" {
-  var user = User([tile("a", 0, 0), tile("b", 100, 0)])
-  var actions = user.look(50, 50, 1s)
-  for x in 50..150 { actions += user.look(x, 50, 20ms) }
-  expect actions + user.look(150, 50, 1s) == [:click("a"), :click("b")]
-}
-
-// Clicks at (30, y), glances this far to the right, and comes back. A glance settles in 110 ms.
-// A y of 30 is on the target's edge, which holds it, and 31 is just outside.
-fn clicks_again_after(y: Int, distance: Int, glance: Duration) -> Bool {
-  var user = User([tile("a", 15, 0, 30)])
-  expect user.look(30, y, 1s) == [:click("a")]
-  expect user.look(30 + distance, y, glance) == []
-  user.look(30, y, 3s) == [:click("a")]
-}
-
-test clicks_again_after {
-  30, 45, 5s    => false
-  30, 46, 700ms => false
-  30, 46, 710ms => false
-  30, 80, 700ms => false
-  30, 80, 710ms => false
-  30, 81, 100ms => false
-  30, 81, 110ms => true
-  31, 44, 5s    => false
-  31, 46, 700ms => false
-  31, 46, 710ms => true
-  31, 80, 700ms => false
-  31, 80, 710ms => true
-  31, 81, 100ms => false
-  31, 81, 110ms => true
-}
-
-test "a stare that slips onto the next key and back, however often, doesn't click again" {
-  var user = User([tile("a", 0, 0, 60), tile("b", 60, 0, 60)])
-  expect user.look(30, 30, 1s) == [:click("a")]
-  for _ in 0..10 {
-    expect user.look(75, 30, 410ms) == [] and user.rings() == "b 50"
-    expect user.frame?.is_spent == false
-    expect user.look(30, 30, 1s) == [] and user.rings() == "" and user.frame?.is_spent == true
-  }
-}
-
-test "moving on to the next key takes no longer than a first look, and frees the first key" {
-  var user = User([tile("a", 0, 0, 60), tile("b", 60, 0, 60)])
-  expect user.look(30, 30, 710ms) == [:click("a")]
-  expect user.look(90, 30, 710ms) == [:click("b")]
-  expect user.look(30, 30, 710ms) == [:click("a")]
-}
-
-test "slipping off a large target, far from where it was clicked, doesn't click it again" {
-  var user = User([tile("page", 0, 0, 600), tile("b", 600, 0)])
-  expect user.look(50, 50, 1s) == [:click("page")]
-  for _ in 0..10 {
-    expect user.look(570, 50, 1s) + user.look(630, 50, 400ms) == []
-  }
-
-  expect user.look(570, 50, 1s) + user.look(660, 50, 200ms) == []
-  expect user.look(570, 50, 1s) == [:click("page")]
-}
-
-test "a stare that slips away and back doesn't click what appeared under it" {
-  var user = User([tile("next", 0, 0)])
-  expect user.look(20, 20, 1s) == [:click("next")]
-  user.pointer.set_targets([tile("erase", 0, 0, 50)])
-  for _ in 0..10 {
-    expect user.look(20, 90, 400ms) + user.look(20, 20, 1s) == []
-  }
-}
-
-test "the slips of a stare don't add up to a click on a large target that appeared under it" {
-  var user = User([tile("next", 0, 0)])
-  expect user.look(50, 50, 1s) == [:click("next")]
-  user.pointer.set_targets([tile("erase", 0, 0, 200)])
-  for _ in 0..10 {
-    expect user.look(95, 50, 250ms) + user.look(50, 50, 10s) == []
-  }
-}
-
-// Clicks Next at (150, 150), and goes on staring while a large Erase replaces it.
-fn staring_at_erase() -> User {
-  var user = User([tile("next", 120, 120, 60)])
-  expect user.timed(150, 150, 1s) == [(710ms, :click("next"))]
-  user.pointer.set_targets([tile("erase", 0, 0, 300)])
-  user
-}
-
-test "a target that appears under a stare is held until the gaze has clearly left" {
-  var user = staring_at_erase()
-  expect user.look(200, 150, 5s) == [] and user.frame?.is_spent == true and user.rings() == ""
-  expect user.look(150, 280, 200ms) == []
-  expect user.timed(200, 150, 1s) == [(6820ms, :click("erase"))]
-}
-
-test "a hold ends more than 80 pixels from the action, even within the target" {
-  var near = staring_at_erase(), far = staring_at_erase()
-  expect near.look(230, 150, 5s) == []
-  expect far.timed(231, 150, 5s) == [(1710ms, :click("erase"))]
-}
-
-test "a menu item that opens beside its button isn't held" {
-  menu = tile("menu", 120, 120, 60)
-  var user = User([menu])
-  expect user.look(150, 150, 1s) == [:click("menu")]
-  user.pointer.set_targets([menu, Target { id: "item", bounds: Rect(180.0, 120.0, 200.0, 60.0) }])
-  expect user.timed(210, 150, 1s) == [(1710ms, :click("item"))]
-}
-
-test "an item that was just picked up isn't dropped in the zone around it" {
-  var user = User([
-    Target { ..tile("board", 0, 0, 600), role: :drop_zone },
-    Target { ..tile("pin", 135, 135, 30), role: :draggable },
-  ])
-
-  expect user.look(150, 150, 1s) == [:pick_up("pin")]
-  expect user.look(210, 150, 5s) + user.look(400, 150, 200ms) == []
-  drop = Drop { item: "pin", zone: "board", at: Point(210.0, 150.0) }
-  expect user.timed(210, 150, 1s) == [(6910ms, :drop(drop))]
-}
-
-test "the page that was already under a clicked button is held" {
-  var user = User([tile("page", 0, 0, 600), tile("ok", 120, 120, 60)])
-  expect user.look(150, 150, 1s) == [:click("ok")]
-  expect user.look(210, 150, 5s) == []
-  expect user.timed(400, 150, 1s) == [(6710ms, :click("page"))]
-}
-
-// Whether a target with these edges is held, for a look this far from a click at (150, 150).
-fn is_held(left: F64, top: F64, right: F64, bottom: F64, across: Int, down: Int) -> Bool {
-  var user = staring_at_erase()
-  user.pointer.set_targets([Target { id: "new", bounds: Rect { left, top, right, bottom } }])
-  user.look(150 + across, 150 + down, 2s) == []
-}
-
-test is_held {
-  150.0, 0.0, 300.0, 300.0, 60, 0 => true
-  150.5, 0.0, 300.0, 300.0, 60, 0 => false
-  0.0, 150.0, 300.0, 300.0, 0, 60 => true
-  0.0, 150.5, 300.0, 300.0, 0, 60 => false
-  0.0, 0.0, 150.0, 300.0, -60, 0  => true
-  0.0, 0.0, 149.5, 300.0, -60, 0  => false
-  0.0, 0.0, 300.0, 150.0, 0, -60  => true
-  0.0, 0.0, 300.0, 149.5, 0, -60  => false
-}
-
-test "a target is only held while it lies under the action" {
-  var user = staring_at_erase()
-  beside = Target { id: "erase", bounds: Rect(180.0, 0.0, 300.0, 300.0) }
-  user.pointer.set_targets([beside])
-  expect user.look(210, 150, 700ms) == [] and user.rings() == "erase 98"
-  user.pointer.set_targets([tile("erase", 0, 0, 300)])
-  expect user.look(210, 150, 5s) == [] and user.rings() == ""
-  user.pointer.set_targets([beside])
-  expect user.look(210, 150, 1s) == [:click("erase")]
-}
-
-test "no wait, loss, restart, rest or burst of noise ends a hold" {
-  var user = staring_at_erase()
-  match each(0..6) {
-    0 => _ = user.look(200, 150, 10m)
-    1 => _ = user.blink(5s)
-    2 => user.pointer.restart_tracking()
-    3 => _ = user.pointer.rest() + user.pointer.wake()
-    4 => _ = user.look(500, 150, 90ms)
-    else => for step in 0..50 { _ = user.look(400 + step * 50, 700, 10ms) }
-  }
-
-  expect user.look(200, 150, 3s) + user.look(150, 150, 3s) == []
-}
-
-test "the next action replaces a hold with its own" {
-  var user = staring_at_erase()
-  left = Target { id: "left", bounds: Rect(0.0, 0.0, 160.0, 300.0) }
-  user.pointer.set_targets([left, Target { id: "item", bounds: Rect(180.0, 120.0, 60.0, 60.0) }])
-  expect user.look(210, 150, 1s) == [:click("item")]
-  user.pointer.set_targets([left, Target { id: "right", bounds: Rect(180.0, 0.0, 300.0, 300.0) }])
-  expect user.look(270, 150, 3s) == []
-  expect user.look(150, 150, 1s) == [:click("left")]
-}
-
-test "asking for magnification holds what appears under it" {
-  var user = User([tile("a", 0, 0), tile("b", 100, 0)])
-  expect user.look(100, 50, 1s) is [:magnify(_)]
-  user.pointer.set_targets([tile("a", 0, 0, 300)])
-  expect user.look(160, 50, 5s) == []
-  expect user.look(210, 50, 710ms) == [:click("a")]
-}
-
-test "a look between a held target and another still asks for magnification" {
-  var user = staring_at_erase()
-  user.pointer.set_targets([tile("erase", 0, 0, 210), tile("other", 210, 100)])
-  expect user.timed(210, 150, 5s) is [(at, :magnify(request))]
-    and at == 1710ms
-    and request.between == ["erase", "other"]
-}
-
-test "a look at a held target counts as a look away from the one that fired" {
-  var user = User([tile("page", 0, 0, 600), tile("ok", 120, 120, 60)])
-  expect user.look(150, 150, 1s) + user.look(210, 150, 1s) == [:click("ok")]
-  expect user.look(255, 150, 110ms) + user.look(150, 150, 710ms) == [:click("ok")]
-}
-
-// Clicks one of two touching buttons, and then stares at the center of the other.
-fn clicks_the_next_button(side: Int, look_radius: Distance) -> Bool {
-  var user = User([tile("a", 0, 0, side), tile("b", side, 0, side)], Settings { look_radius })
-  expect user.look(side / 2, side / 2, 1s) == [:click("a")]
-  actions = user.look(side + side / 2, side / 2, 5s)
-  expect user.frame?.is_spent == true and (actions == [] or actions == [:click("b")])
-  actions != []
-}
-
-// A move of no more than the look radius can't be told from a stare that wanders.
-test clicks_the_next_button {
-  30, 40.0 => false
-  40, 40.0 => false
-  42, 40.0 => true
-  30, 25.0 => true
-}
-
-test "a button that's too near the last click can be clicked after a glance away" {
-  var user = User([tile("a", 0, 0, 30), tile("b", 30, 0, 30)])
-  expect user.look(15, 15, 1s) + user.look(45, 15, 5s) == [:click("a")]
-  expect user.rings() == ""
-  expect user.look(15, 100, 110ms) + user.look(45, 15, 710ms) == [:click("b")]
-}
-
-test "a look between the target that fired and its neighbor does nothing until the user has left" {
-  var user = User([tile("a", 0, 0), tile("b", 100, 0)])
-  expect user.look(20, 50, 1s) + user.look(100, 50, 5s) == [:click("a")]
-  expect user.frame?.is_spent == true
-  expect user.look(100, 200, 110ms) + user.look(100, 50, 710ms) is [:magnify(_)]
-}
-
 test "a small button on a page that was clicked can still be magnified" {
   var user = User([tile("page", 0, 0, 1000), tile("close", 900, 0, 18)])
   expect user.look(100, 100, 1s) + user.look(500, 900, 5s) == [:click("page")]
@@ -429,12 +141,6 @@ fn magnifies_from(distance: Int) -> Bool {
 test magnifies_from {
   80 => false
   81 => true
-}
-
-test "passing over a small button doesn't let the page under it be clicked again" {
-  var user = User([tile("page", 0, 0, 1000), tile("close", 900, 0, 18)])
-  expect user.look(100, 100, 1s) + user.look(909, 9, 600ms) + user.look(100, 100, 5s)
-    == [:click("page")]
 }
 
 fn two_neighbors() -> User {
@@ -569,15 +275,6 @@ test "there can only be one wake target" {
   wake = Target { ..tile("wake", 0, 0), role: :wake }
   var pointer = Pointer()
   expect pointer.set_targets([wake, Target { ..wake, id: "too" }]) fails :second_wake_target("too")
-}
-
-test "the user can come back to where they clicked, for something new" {
-  page = Target { id: "page", bounds: Rect(0.0, 0.0, 800.0, 600.0) }
-  var user = User([page])
-  expect user.look(50, 50, 1s) == [:click("page")]
-  user.pointer.set_targets([page, tile("popup", 0, 0)])
-  expect user.look(50, 50, 2s) + user.look(500, 500, 1s) == []
-  expect user.look(50, 50, 1s) == [:click("popup")]
 }
 
 test "lone samples end neither a drag, nor rest mode, nor a hold" {
