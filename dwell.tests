@@ -1,3 +1,5 @@
+// Tests a plain dwell, its progress and the calls that are refused. Each other subject, such as
+// blinks, drags or rest, has a file of that name in tests/.
 import ./user { User, carrying_the_card, tile, two_buttons }
 
 test "a steady look fills a ring and then clicks" {
@@ -62,6 +64,13 @@ test "progress follows a target through a new layout, and goes when the target d
   expect user.look(50, 50, 60ms) == [] and user.rings() == "c 10"
 }
 
+test "progress isn't carried over to a target's new role" {
+  var user = two_buttons()
+  _ = user.look(50, 50, 700ms)
+  user.pointer.set_targets([Target { ..tile("a", 0, 0), role: :rest }])
+  expect user.look(50, 50, 60ms) == [] and user.rings() == "a 10"
+}
+
 test "a ring is no more than full when a new layout shortens its dwell" {
   var user = two_buttons()
   _ = user.look(50, 50, 650ms)
@@ -87,99 +96,14 @@ test "time can only go back if tracking is restarted" {
   expect user.look(50, 50, 10ms) == [:click("a")]
 }
 
+// These two read a Pointer's private fields, which only this file can.
+
 test "restarting the tracker clears all progress" {
   var user = two_buttons()
   _ = user.look(50, 50, 700ms)
   user.pointer.restart_tracking()
   expect user.pointer.charges.entries == []
   expect user.look(50, 50, 10ms) == [] and user.rings() == ""
-}
-
-test "following a moving target clicks it once" {
-  var user = User([]), actions = List<Action>()
-  for x in 0..500 {
-    user.pointer.set_targets([tile("duck", x, 0)])
-    actions += user.look(x + 50, 50, 10ms)
-  }
-
-  expect actions == [:click("duck")]
-}
-
-test "a target that fired and then moved is remembered where it went" {
-  var user = User([tile("a", 0, 0)])
-  expect user.look(50, 50, 1s) == [:click("a")]
-  user.pointer.set_targets([tile("a", 500, 0)])
-  expect user.look(550, 50, 1s) == []
-
-  // It's replaced where it now stands, or vanishes for a while.
-  user.pointer.set_targets(each([tile("twin", 500, 0)], []))
-  expect user.look(550, 50, 2s) == []
-  user.pointer.set_targets([tile("a", 500, 0)])
-  expect user.look(550, 50, 2s) == []
-}
-
-test "what takes the old place of a target that fired and moved is a new target" {
-  var user = User([tile("a", 0, 0, 300)])
-  expect user.look(50, 50, 1s) == [:click("a")]
-  user.pointer.set_targets([tile("a", 500, 0, 300), tile("b", 0, 0, 300)])
-  expect user.look(250, 250, 710ms) == [:click("b")]
-}
-
-fn with_rest_button() -> User {
-  User([
-    tile("a", 0, 0),
-    tile("b", 100, 0),
-    Target { ..tile("rest", 0, 300), role: :rest },
-    Target { ..tile("wake", 300, 300), role: :wake },
-    tile("beside wake", 400, 300),
-  ])
-}
-
-test "in rest mode only the wake target fires, after a longer dwell" {
-  var user = with_rest_button()
-  expect user.look(350, 350, 3s) == []
-  expect user.look(50, 350, 1s) == [:rest] and user.pointer.mode == :resting
-  for (x, y) in [(50, 50), (100, 50), (50, 350), (470, 350)] {
-    expect user.look(x, y, 3s) == [] and user.rings() == ""
-  }
-
-  expect user.look(350, 350, 1600ms) == []
-  expect user.look(350, 350, 10ms) == [:wake] and user.pointer.mode == :pointing
-  expect user.look(50, 50, 1s) == [:click("a")]
-}
-
-test "a neighbor doesn't get in the way of waking" {
-  var user = with_rest_button()
-  _ = user.pointer.rest()
-  expect user.look(400, 350, 2s) == [:wake]
-}
-
-test "rest and wake can share a place, and a stare doesn't flip between them" {
-  rest = Target { ..tile("rest", 0, 0), role: :rest }
-  var user = User([rest, Target { ..rest, id: "wake", role: :wake }])
-  expect user.look(20, 20, 5s) + user.look(80, 80, 5s) == [:rest]
-  expect user.look(500, 500, 200ms) + user.look(20, 20, 5s) + user.look(80, 80, 5s) == [:wake]
-}
-
-test "the caller can rest and wake, which drops any progress" {
-  var user = with_rest_button()
-  _ = user.look(50, 50, 700ms)
-  expect user.pointer.rest() == [:rest] and user.pointer.rest() == []
-  expect user.pointer.wake() == [:wake] and user.pointer.wake() == []
-  expect user.look(50, 50, 60ms) == [] and user.rings() == "a 10"
-}
-
-test "progress isn't carried over to a target's new role" {
-  var user = two_buttons()
-  _ = user.look(50, 50, 700ms)
-  user.pointer.set_targets([Target { ..tile("a", 0, 0), role: :rest }])
-  expect user.look(50, 50, 60ms) == [] and user.rings() == "a 10"
-}
-
-test "there can only be one wake target" {
-  wake = Target { ..tile("wake", 0, 0), role: :wake }
-  var pointer = Pointer()
-  expect pointer.set_targets([wake, Target { ..wake, id: "too" }]) fails :second_wake_target("too")
 }
 
 test "lone samples end neither a drag, nor rest mode, nor a hold" {

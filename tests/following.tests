@@ -67,6 +67,36 @@ fn Scene.scroll(edit self, step: Point, duration: Duration) {
 
 fn down(pixels: F64) -> Point { Point(0.0, pixels) }
 
+test "following a moving target clicks it once" {
+  var user = User([]), actions = List<Action>()
+  for x in 0..500 {
+    user.pointer.set_targets([tile("duck", x, 0)])
+    actions += user.look(x + 50, 50, 10ms)
+  }
+
+  expect actions == [:click("duck")]
+}
+
+test "a target that fired and then moved is remembered where it went" {
+  var user = User([tile("a", 0, 0)])
+  expect user.look(50, 50, 1s) == [:click("a")]
+  user.pointer.set_targets([tile("a", 500, 0)])
+  expect user.look(550, 50, 1s) == []
+
+  // It's replaced where it now stands, or vanishes for a while.
+  user.pointer.set_targets(each([tile("twin", 500, 0)], []))
+  expect user.look(550, 50, 2s) == []
+  user.pointer.set_targets([tile("a", 500, 0)])
+  expect user.look(550, 50, 2s) == []
+}
+
+test "what takes the old place of a target that fired and moved is a new target" {
+  var user = User([tile("a", 0, 0, 300)])
+  expect user.look(50, 50, 1s) == [:click("a")]
+  user.pointer.set_targets([tile("a", 500, 0, 300), tile("b", 0, 0, 300)])
+  expect user.look(250, 250, 710ms) == [:click("b")]
+}
+
 test "following a row that was clicked clicks nothing more, even with the switch" {
   (height, speed) = each((30, 1.5), (48, 1.0), (60, 1.5))
   var scene = Scene(rows(height), Point(150.0, F64(height) * 1.5))

@@ -1,6 +1,16 @@
-// Wakes more than once, through a wake target that's too large to look away from.
-import dwell { Action, Rect, Role, Target }
-import ../user { User }
+// Rests and wakes, even through a wake target that's too large to look away from.
+import dwell { Pointer, Rect, Role, Target }
+import ../user { User, tile }
+
+fn with_rest_button() -> User {
+  User([
+    tile("a", 0, 0),
+    tile("b", 100, 0),
+    Target { ..tile("rest", 0, 300), role: :rest },
+    Target { ..tile("wake", 300, 300), role: :wake },
+    tile("beside wake", 400, 300),
+  ])
+}
 
 const screen = Target { id: "screen", bounds: Rect(0.0, 0.0, 1920.0, 1080.0), role: :wake }
 
@@ -8,6 +18,46 @@ fn woken_once() -> User {
   var user = User([screen])
   expect user.pointer.rest() == [:rest] and user.timed(900, 500, 2s) == [(1610ms, :wake)]
   user
+}
+
+test "in rest mode only the wake target fires, after a longer dwell" {
+  var user = with_rest_button()
+  expect user.look(350, 350, 3s) == []
+  expect user.look(50, 350, 1s) == [:rest] and user.pointer.mode == :resting
+  for (x, y) in [(50, 50), (100, 50), (50, 350), (470, 350)] {
+    expect user.look(x, y, 3s) == [] and user.rings() == ""
+  }
+
+  expect user.look(350, 350, 1600ms) == []
+  expect user.look(350, 350, 10ms) == [:wake] and user.pointer.mode == :pointing
+  expect user.look(50, 50, 1s) == [:click("a")]
+}
+
+test "a neighbor doesn't get in the way of waking" {
+  var user = with_rest_button()
+  _ = user.pointer.rest()
+  expect user.look(400, 350, 2s) == [:wake]
+}
+
+test "rest and wake can share a place, and a stare doesn't flip between them" {
+  rest = Target { ..tile("rest", 0, 0), role: :rest }
+  var user = User([rest, Target { ..rest, id: "wake", role: :wake }])
+  expect user.look(20, 20, 5s) + user.look(80, 80, 5s) == [:rest]
+  expect user.look(500, 500, 200ms) + user.look(20, 20, 5s) + user.look(80, 80, 5s) == [:wake]
+}
+
+test "the caller can rest and wake, which drops any progress" {
+  var user = with_rest_button()
+  _ = user.look(50, 50, 700ms)
+  expect user.pointer.rest() == [:rest] and user.pointer.rest() == []
+  expect user.pointer.wake() == [:wake] and user.pointer.wake() == []
+  expect user.look(50, 50, 60ms) == [] and user.rings() == "a 10"
+}
+
+test "there can only be one wake target" {
+  wake = Target { ..tile("wake", 0, 0), role: :wake }
+  var pointer = Pointer()
+  expect pointer.set_targets([wake, Target { ..wake, id: "too" }]) fails :second_wake_target("too")
 }
 
 test "a look elsewhere before the rest frees a wake target that fills the screen" {
