@@ -46,7 +46,7 @@ fn Pointer.watch(
   if @charge(look, interval.steady) { @act(look, now) } else { [] }
 }
 
-fn Pointer.look_at(self, position: Point) -> Look {
+inline fn Pointer.look_at(self, position: Point) -> Look {
   cursor = @drift.correct(position)
   Look { gaze: position, cursor, candidates: aim.candidates(@targets, @mode, cursor, @settings) }
 }
@@ -97,7 +97,7 @@ fn needed(target: Target, purpose: Purpose, settings: Settings) -> Dwell {
   if purpose is :magnify { settings.dwell } else { target.dwell_time(settings) }
 }
 
-fn Pointer.rings(self) -> List<Ring> {
+inline fn Pointer.rings(self) -> List<Ring> {
   var rings = @charges.entries.map(charge => @ring(charge))
   if @press is some(press) {
     rings.push(ring_on(press.target, :repeat, press.gathered, press.needed(@settings)))
