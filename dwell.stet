@@ -3,13 +3,11 @@
 // Give a Pointer the targets on the screen, and feed it each sample from the tracker. It returns a
 // Frame with what to draw and what to do. It reads no clock, so the same samples always give the
 // same frames.
-//
-// This file has all that a caller uses. `feed` takes each sample through the steps in
-// sampling.stet, and a full dwell or the switch ends in acting.stet. The claims name rules in
-// rules.stet.
 
 pub module
 
+// This file has all that a caller uses. `feed` takes a sample through the steps in sampling.stet,
+// and a full dwell or the switch ends in acting.stet. The claims name the rules in rules.stet.
 part layouts, sampling, acting, rules
 
 import ./aim { Look }
