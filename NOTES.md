@@ -48,7 +48,7 @@ Where they clash, as for a neighbor within `look_radius` of a click, rule 1 wins
 - A held target is still a candidate, so a look between it and a neighbor can ask for magnification.
   A look at it counts as a look away from the target that fired.
 - A far look ends a hold even within the held target. Time, a release and the app's calls other than
-  the switch end neither a hold nor a spent look.
+  the switch don't end it.
 - The next target, unless it's held, starts to charge as soon as the gaze is off the one that fired.
   If the gaze slips back, the look is spent again.
 - The far look that frees the wake target may come before or during the rest.
@@ -65,6 +65,7 @@ Where they clash, as for a neighbor within `look_radius` of a click, rule 1 wins
 - A sample gives one repeat at most, and only if it brings time. What's left over counts toward the
   next, unless it's a whole interval or more. What was left over from the dwell doesn't count.
 - A pressed target always has a ring, even an empty one.
+- A release doesn't change what's spent.
 - Neither a repeat nor a release clears another target's progress, which drains as usual.
 - Through a new layout, a press keeps its count and its time, and the target's new values apply.
 
